@@ -1,0 +1,3 @@
+# promote
+
+Tunes the difficulty of a small built-in skirmish by asynchronous successive halving.

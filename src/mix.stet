@@ -1,0 +1,22 @@
+// SplitMix64, a generator whose numbers can be read in any order.
+
+const golden_ratio: u64 = 0x9e37_79b9_7f4a_7c15
+
+// Returns the number at this position in a seed's sequence.
+pub inline fn nth(seed: u64, position: u64) -> u64 {
+  scramble(seed +% (position +% 1) *% golden_ratio)
+}
+
+// Makes every bit of the result depend on every bit of `bits`.
+pub inline fn scramble(bits: u64) -> u64 {
+  first = (bits ^ (bits >> 30)) *% 0xbf58_476d_1ce4_e5b9
+  second = (first ^ (first >> 27)) *% 0x94d0_49bb_1331_11eb
+  second ^ (second >> 31)
+}
+
+// These are the first numbers that the reference implementation gives.
+test nth {
+  0, 0         => 0xe220_a839_7b1d_cdaf
+  0, 1         => 0x6e78_9e6a_a1b9_65f4
+  1_234_567, 0 => 6_457_827_717_110_365_317
+}
