@@ -1,0 +1,50 @@
+// Picks the candidates that are surest to be near the target, from all levels.
+//
+// The highest level alone wouldn't do. It may be empty, or hold a poor candidate that was promoted
+// early, when it had few rivals.
+import ./level { Level }
+import ./ranking { Goal, Trial }
+
+// A candidate's result at the last level that it finished.
+pub data Entry { trial: Trial, level: Size, goal: Goal }
+
+pub fn Entry.percent_won(self) -> F64 { 100.0 * F64(@trial.wins) / F64(@goal.games) }
+
+// The 95% margin of error, in percentage points. It's that of a bot that wins half of its games,
+// which is the widest, so a short run of all wins or all losses doesn't look certain.
+pub fn Entry.margin(self) -> F64 { 98.0 / F64(@goal.games).sqrt() }
+
+pub fn Entry.is_on_target(self) -> Bool { @points_off() <= @margin() }
+
+fn Entry.points_off(self) -> F64 { F64(@goal.miss(@trial)) / F64(@goal.games) }
+
+// Returns up to `size` entries, ordered by how far from the target each might really be.
+pub fn pick(levels: [Level], size: Int) -> List<Entry> {
+  require size >= 1
+
+  var entries = List<Entry>()
+  for number, level in levels {
+    for trial in best_paused(level, size) {
+      entries.push(Entry { trial, level: number, goal: level.goal() })
+    }
+  }
+
+  entries.sort_by(entry => (entry.points_off() + entry.margin(), entry.trial.candidate))
+  entries.truncate(size)
+  entries
+}
+
+// A level may hold millions of trials, so this doesn't copy or sort them all.
+fn best_paused(level: Level, size: Int) -> List<Trial> {
+  goal = level.goal()
+  var best = Heap<Trial>()
+  for trial in level.paused_trials() {
+    if best.size < size {
+      best.push(trial, (a, b) => goal.prefers(b, a))
+    } else if best.peek() is some(last) and goal.prefers(trial, last) {
+      best.replace_first(trial, (a, b) => goal.prefers(b, a))
+    }
+  }
+
+  best.into_list()
+}
