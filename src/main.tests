@@ -1,9 +1,66 @@
 // These tests run the real main on a simulated machine.
 import server/scenarios { CommandResult, run_command }
+import ./skirmish { Setting }
 
-test "it counts the wins for one setting" with scenarios {
-  scenarios.run(main, autostart: false, () => {
-    expect run_command("--gold 0 --reinforcements 0 --timing 1 --games 10")
-      == CommandResult { stdout: "The bot won 0 of 10 games.\n" }
+const small_search = "--budget 2000 --first-games 16 --levels 3 --shortlist 3"
+const small_report: [u8] = embed "golden/small.txt"
+
+fn with_tool(scene: fn()) { scenarios.run(main, autostart: false, scene) }
+
+fn number(cell: Str) -> Int { cell.replace(",", "").to_int() else panic("not a number") }
+
+// The cells of each row in the table whose heading starts with these words.
+fn table_rows(output: Str, heading: Str) -> List<List<Text>> {
+  section = output.split_text("\n\n").first_where(each => each.starts_with(heading))
+    else panic("no such table")
+  section.lines()[2..].map(line => line.words().map(word => "{word}"))
+}
+
+test "one worker gives the same report every time" with scenarios {
+  with_tool(() => {
+    expect run_command("{small_search} --workers 1")
+      == CommandResult { stdout: small_report.utf8_lossy() }
+  })
+}
+
+test "the shortlist has the wins that its settings get in one unbroken run" with scenarios {
+  with_tool(() => {
+    ranges = "--gold 600..800 --reinforcements 30..50 --timing 15"
+    rows =
+      table_rows(run_command("{small_search} {ranges} --workers 3 --seed 7").stdout, "Shortlist")
+    expect rows.size == 3 and rows[0][4] == "3"
+    for row in rows {
+      setting = Setting {
+        gold: number(row[1]),
+        reinforcements: number(row[2]),
+        timing: number(row[3]),
+      }
+
+      expect 600 <= setting.gold <= 800 and 30 <= setting.reinforcements <= 50
+      expect setting.timing == 15
+      expect skirmish.count_wins(setting, 7, 0, u32(number(row[5]))) == number(row[6])
+    }
+  })
+}
+
+table Mistake    | arguments: Str                 | message: Str {
+  backward_range | "--gold 5..1"                  | "--gold has to be a whole number, or LOW..HIGH with the lower number first"
+  too_much_gold  | "--gold 0..10001"              | "--gold: has to be within 0..10000"
+  negative_army  | "--reinforcements -1..3"       | "--reinforcements: has to be within 0..500"
+  turn_zero      | "--timing 0..9"                | "--timing: has to be within 1..60"
+  over_certain   | "--target 101"                 | "--target: has to be from 0 to 100"
+  no_halving     | "--factor 1"                   | "--factor: has to be at least 2"
+  no_workers     | "--workers 0"                  | "--workers: has to be from 1 to 256"
+  no_levels      | "--levels 0"                   | "--levels: has to be at least 1"
+  tiny_budget    | "--budget 255"                 | "--budget is less than --first-games, so no trial could be run"
+  long_trial     | "--factor 9223372036854775807" | "a trial can't be over 4,294,967,295 games, so lower --first-games, --factor or --levels"
+}
+
+test "a bad command line is refused with its reason" with scenarios {
+  with_tool(() => {
+    for mistake in Mistake.all {
+      expect run_command(mistake.arguments)
+        == CommandResult { exit_code: 2, stderr: "promote: {mistake.message} (see --help)\n" }
+    }
   })
 }

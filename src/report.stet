@@ -1,0 +1,39 @@
+// Words the outcome of a finished search. Levels and candidates are numbered from 1 here.
+import unicode
+import ./scheduler { Scheduler }
+import ./shortlist { Entry }
+import ./space { Space }
+
+pub fn summary(search: Scheduler, space: Space) -> Text {
+  played = search.levels.sum(level => level.games_played())
+  "Tried {Int(search.started).with_commas()} of {Int(space.setting_count()).with_commas()} "
+    + "settings, and played {played.with_commas()} of {search.budget.with_commas()} games.\n"
+}
+
+pub fn shortlist_table(entries: [Entry], space: Space) -> Text {
+  var rows: List<List<Text>> = [
+    ["candidate", "gold", "reinforcements", "timing", "level", "games", "wins", "win rate"],
+  ]
+
+  for entry in entries {
+    setting = space.setting(entry.trial.candidate)
+    rows.push([
+      candidate_name(entry.trial.candidate),
+      "{setting.gold}",
+      "{setting.reinforcements}",
+      "{setting.timing}",
+      "{entry.level + 1}",
+      Int(entry.goal.games).with_commas(),
+      Int(entry.trial.wins).with_commas(),
+      "{entry.percent_won().to_fixed(1)}% ± {entry.margin().to_fixed(1)}",
+    ])
+  }
+
+  aligned(rows)
+}
+
+fn candidate_name(candidate: u32) -> Text { "#{Int(candidate) + 1}" }
+
+fn aligned(rows: [List<Text>]) -> Text {
+  unicode.format_table(rows, List.filled(rows[0].size, unicode.Align.right))
+}
