@@ -21,6 +21,8 @@ pub fn Level.new(from: u32, goal: Goal, factor: Factor) -> Level {
 
 pub fn Level.goal(self) -> Goal { @ranking.goal }
 
+pub fn Level.factor(self) -> Factor { @ranking.factor }
+
 // The number of games that it takes to bring one candidate through this level.
 pub fn Level.cost(self) -> Int { Int(@goal().games) - Int(@from) }
 

@@ -4,6 +4,7 @@
 import cli
 import cores
 import io
+import ./history
 import ./options { Options }
 import ./report
 import ./scheduler { Scheduler }
@@ -22,14 +23,32 @@ fn main() -> u8 {
     job => skirmish.count_wins(space.setting(job.candidate), space.seed, job.from, job.to),
   )
 
+  print_outcome(search, options) catch e {
+    return io.report(1, "promote: the output is incomplete: {e}")
+  }
+
+  0
+}
+
+fn print_outcome(search: Scheduler, options: Options) {
+  space = options.space()
   entries = shortlist.pick(search.levels, options.shortlist)
   io.with_stdout(add => {
     add(report.summary(search, space))
     add("\nShortlist for a win rate of {options.target}%\n")
     add(report.shortlist_table(entries, space))
-  }) catch e {
-    return io.report(1, "promote: the output is incomplete: {e}")
-  }
-
-  0
+    add("\nLevels\n")
+    add(report.levels_table(search.levels))
+    match options.history {
+      :shortlist => {
+        listed = Set.of(entries.map(entry => entry.trial.candidate))
+        add("\nPromotions of the shortlist (--history all shows the rest)\n")
+        history.write(search, space, candidate => listed.has(candidate), add)
+      }
+      :all => {
+        add("\nPromotions\n")
+        history.write(search, space, _ => true, add)
+      }
+    }
+  })
 }

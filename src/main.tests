@@ -43,6 +43,29 @@ test "the shortlist has the wins that its settings get in one unbroken run" with
   })
 }
 
+test "the whole history has each promotion once, in order" with scenarios {
+  with_tool(() => {
+    output = run_command("{small_search} --workers 3 --history all").stdout
+    promotions = table_rows(output, "Promotions")
+    expect promotions.map(row => number(row[0])).is_sorted()
+    expect Set.of(promotions.map(row => (row[1], row[5]))).size == promotions.size
+
+    levels = table_rows(output, "Levels")
+    for i, step in ["1->2", "2->3"] {
+      count = promotions.count(row => row[5] == step)
+      expect count > 0 and count == number(levels[i][3]) and count == number(levels[i + 1][2])
+    }
+  })
+}
+
+test "a budget for one trial promotes nothing" with scenarios {
+  with_tool(() => {
+    output = run_command("--budget 16 --first-games 16 --history all").stdout
+    expect table_rows(output, "Shortlist").size == 1
+    expect output.ends_with("Promotions\nNone.\n")
+  })
+}
+
 table Mistake    | arguments: Str                 | message: Str {
   backward_range | "--gold 5..1"                  | "--gold has to be a whole number, or LOW..HIGH with the lower number first"
   too_much_gold  | "--gold 0..10001"              | "--gold: has to be within 0..10000"

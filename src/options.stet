@@ -7,6 +7,8 @@ import ./workers { WorkerCount }
 
 type Positive = Int where it >= 1, "has to be at least 1"
 
+pub type History = shortlist | all
+
 // Finds settings for a skirmish that the standard bot wins as often as you want.
 // A RANGE is LOW..HIGH, including both, or one number.
 pub data Options {
@@ -19,6 +21,7 @@ pub data Options {
   factor: Factor = 4,  // promote the best 1 in N, to N times the games
   levels: Positive = 5,  // how many levels of effort there are
   shortlist: Positive = 5,  // how many settings to list
+  history: History = :shortlist,  // whose promotions to print
   workers: WorkerCount?,  // how many trials to run at once (default: one for each core)
   seed: u64 = 1,  // decides the dice, and the order of the candidates
 } where first_games <= budget, "--budget is less than --first-games, so no trial could be run"
@@ -28,7 +31,8 @@ pub Options is cli.Cli {
   reinforcements as "--reinforcements RANGE",
   timing as "--timing RANGE",
   target as "--target PERCENT",
-  budget as "--budget GAMES"
+  budget as "--budget GAMES",
+  history as "--history"
 }
 
 pub fn Options.space(self) -> Space {

@@ -11,6 +11,8 @@ pub type Factor = Int where it >= 2, "has to be at least 2"
 // To win `target` percent of this many games.
 pub data Goal { games: u32, target: Percent }
 
+pub fn Goal.percent_won(self, trial: Trial) -> F64 { 100.0 * F64(trial.wins) / F64(@games) }
+
 // How far a trial is from the goal, in hundredths of a win.
 pub fn Goal.miss(self, trial: Trial) -> Int {
   (100 * Int(trial.wins) - @target * Int(@games)).abs()

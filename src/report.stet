@@ -1,5 +1,6 @@
 // Words the outcome of a finished search. Levels and candidates are numbered from 1 here.
 import unicode
+import ./level { Level }
 import ./scheduler { Scheduler }
 import ./shortlist { Entry }
 import ./space { Space }
@@ -32,7 +33,22 @@ pub fn shortlist_table(entries: [Entry], space: Space) -> Text {
   aligned(rows)
 }
 
-fn candidate_name(candidate: u32) -> Text { "#{Int(candidate) + 1}" }
+pub fn levels_table(levels: [Level]) -> Text {
+  var rows: List<List<Text>> = [["level", "games each", "candidates", "promoted", "new games"]]
+  for number, level in levels {
+    rows.push([
+      "{number + 1}",
+      Int(level.goal().games).with_commas(),
+      level.result_count().with_commas(),
+      level.promotions.size.with_commas(),
+      level.games_played().with_commas(),
+    ])
+  }
+
+  aligned(rows)
+}
+
+pub fn candidate_name(candidate: u32) -> Text { "#{Int(candidate) + 1}" }
 
 fn aligned(rows: [List<Text>]) -> Text {
   unicode.format_table(rows, List.filled(rows[0].size, unicode.Align.right))

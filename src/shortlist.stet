@@ -8,7 +8,7 @@ import ./ranking { Goal, Trial }
 // A candidate's result at the last level that it finished.
 pub data Entry { trial: Trial, level: Size, goal: Goal }
 
-pub fn Entry.percent_won(self) -> F64 { 100.0 * F64(@trial.wins) / F64(@goal.games) }
+pub fn Entry.percent_won(self) -> F64 { @goal.percent_won(@trial) }
 
 // The 95% margin of error, in percentage points. It's that of a bot that wins half of its games,
 // which is the widest, so a short run of all wins or all losses doesn't look certain.
