@@ -37,6 +37,7 @@ fn print_outcome(search: Scheduler, options: Options) {
     add(report.summary(search, space))
     add("\nShortlist for a win rate of {options.target}%\n")
     add(report.shortlist_table(entries, space))
+    add(report.advice(search, entries))
     add("\nLevels\n")
     add(report.levels_table(search.levels))
     match options.history {

@@ -66,6 +66,22 @@ test "a budget for one trial promotes nothing" with scenarios {
   })
 }
 
+test "it says when the ranges can't reach the target" with scenarios {
+  with_tool(() => {
+    expect run_command("{small_search} --gold 0..99 --reinforcements 0").stdout.contains("too hard")
+    expect run_command("{small_search} --gold 9000 --reinforcements 400..500 --timing 1..9").stdout
+      .contains("too easy")
+  })
+}
+
+test "it says when there are too few settings to use the budget" with scenarios {
+  with_tool(() => {
+    output = run_command("{small_search} --gold 700 --reinforcements 40 --timing 15").stdout
+    expect output.starts_with("Tried 1 of 1 settings, and played 16 of 2,000 games.")
+    expect output.contains("raise --first-games")
+  })
+}
+
 table Mistake    | arguments: Str                 | message: Str {
   backward_range | "--gold 5..1"                  | "--gold has to be a whole number, or LOW..HIGH with the lower number first"
   too_much_gold  | "--gold 0..10001"              | "--gold: has to be within 0..10000"

@@ -33,6 +33,26 @@ pub fn shortlist_table(entries: [Entry], space: Space) -> Text {
   aligned(rows)
 }
 
+// Says so if the shortlist isn't what the designer was hoping for, and what she can do about it.
+pub fn advice(search: Scheduler, entries: [Entry]) -> Text {
+  require entries.size > 0
+
+  var text = ""
+  if not entries.any(entry => entry.is_on_target()) {
+    best = entries[0]
+    verdict = if best.percent_won() > F64(best.goal.target) { "easy" } else { "hard" }
+    text.add("\nNone of these is on target, and the first is too {verdict}. ")
+    text.add("Try other ranges, or a larger --budget.\n")
+  }
+
+  if search.started == search.candidate_count and search.spent < search.budget / 2 {
+    text.add("\nThe settings ran out long before the budget. ")
+    text.add("For narrower margins, raise --first-games.\n")
+  }
+
+  text
+}
+
 pub fn levels_table(levels: [Level]) -> Text {
   var rows: List<List<Text>> = [["level", "games each", "candidates", "promoted", "new games"]]
   for number, level in levels {
