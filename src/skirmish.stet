@@ -16,7 +16,6 @@ const full_walls = 600
 
 const income = 10
 const hire_cost = 20
-const hires_per_turn = 2
 const repair_cost = 10
 const repair_points = 25
 
@@ -35,77 +34,107 @@ pub fn count_wins(setting: Setting, seed: u64, from: u32, to: u32) -> u32 {
   require from <= to
 
   key = dice_key(setting, seed)
-  var wins: u32 = 0
-  for game in from..to {
-    if bot_wins(setting, game_seed(key, game)) { wins += 1 }
+  var wins = 0
+  for first in Int(from)..Int(to) by lanes {
+    won = play_batch(setting, key, u64(first))
+    wins += won.first_items(to - first).count(has_won => has_won != 0)
   }
 
-  wins
+  u32(wins)
 }
 
-fn bot_wins(setting: Setting, seed: u64) -> Bool {
-  var dice = Dice.new(seed)
-  var gold: Int = setting.gold, garrison = first_garrison, walls = full_walls, raiders = 0
-  for turn in 1..=last_turn {
-    if (turn - 1) % turns_per_wave == 0 {
-      least = least_wave((turn - 1) / turns_per_wave)
-      raiders += least + 2 * least * dice.roll() / 65_536
-    }
+// Each step of a turn waits for the one before, so two AVX-512 vectors take little longer than one.
+const lanes = 64
 
-    if turn == setting.timing { garrison += setting.reinforcements * soldier }
+type Row = [u16; lanes]
 
-    // Taxes come in, and masons can work, only while there's no siege.
-    if raiders == 0 {
-      gold += income
-      if walls <= full_walls - repair_points {
-        gold -= repair_cost
-        walls += repair_points
+// Plays the games from number `first` on, one in each vector lane, and returns 1 for each win.
+// skirmish.tests has the same rules for a single game, which are easier to read.
+//
+// Nothing wraps but the dice. Gold stays under 11,000, and so does the strength of each army.
+simd fn play_batch(setting: Setting, key: u64, first: u64) -> Row {
+  var dice = Dice.new(key, first)
+  var gold = [u16(setting.gold); lanes], walls = [u16(full_walls); lanes]
+  var garrison = [u16(first_garrison); lanes], raiders = [u16(0); lanes]
+  var lowest_walls = [u16(full_walls); lanes]
+
+  for wave in 0..waves {
+    least = u16(least_wave(wave))
+    sizes = dice.roll()
+    for k in 0..lanes { raiders[k] +%= least +% fraction_of(2 * least, sizes[k]) }
+
+    for turn in wave * turns_per_wave + 1..(wave + 1) * turns_per_wave + 1 {
+      arriving = if turn == setting.timing { u16(setting.reinforcements * soldier) } else { 0 }
+      rolls = dice.roll()
+      for k in 0..lanes {
+        // Taxes come in, and masons can work, only while there's no siege.
+        is_quiet = raiders[k] == 0
+        repairs = is_quiet & (walls[k] <= full_walls - repair_points)
+        gold[k] +%= if is_quiet { income } else { 0 }
+        gold[k] -%= if repairs { repair_cost } else { 0 }
+        walls[k] +%= if repairs { repair_points } else { 0 }
+
+        // The bot hires two soldiers if it can afford them, or else one.
+        hires_one = gold[k] >= hire_cost
+        hires_two = gold[k] >= 2 * hire_cost
+        gold[k] -%= if hires_two { 2 * hire_cost } else if hires_one { hire_cost } else { 0 }
+        garrison[k] +%= arriving
+        garrison[k] +%= if hires_two { 2 * soldier } else if hires_one { soldier } else { 0 }
+
+        // Both sides strike at once, and the walls halve the garrison's losses.
+        raiders_lost = fraction_of(garrison[k], (rolls[k] & 255) << 7)
+        garrison_lost = fraction_of(raiders[k], (rolls[k] >> 8) << 6)
+        raiders[k] = raiders[k].saturating_sub(raiders_lost)
+        garrison[k] = garrison[k].saturating_sub(garrison_lost)
+
+        // The raiders that the garrison can't hold off batter the walls.
+        walls[k] = walls[k].saturating_sub(raiders[k].saturating_sub(garrison[k]) / 8)
+        lowest_walls[k] = min(lowest_walls[k], walls[k])
       }
     }
-
-    for _ in 0..hires_per_turn {
-      if gold >= hire_cost {
-        gold -= hire_cost
-        garrison += soldier
-      }
-    }
-
-    // Both sides strike at once, and the walls halve the garrison's losses.
-    roll = dice.roll()
-    raiders_lost = garrison * (roll % 256) / 512
-    garrison_lost = raiders * (roll / 256) / 1024
-    raiders = max(raiders - raiders_lost, 0)
-    garrison = max(garrison - garrison_lost, 0)
-
-    // The raiders that the garrison can't hold off batter the walls.
-    walls -= max(raiders - garrison, 0) / 8
-    if walls <= 0 { return false }
   }
 
-  true
+  var won = [u16(0); lanes]
+  for k in 0..lanes { won[k] = min(lowest_walls[k], 1) }
+  won
 }
+
+// Returns this many 65,536ths of the amount, in one instruction.
+inline fn fraction_of(amount: u16, parts: u16) -> u16 { u16((u32(amount) * u32(parts)) >> 16) }
 
 // A wave's strength is between this and three times as much. The first wave is number 0.
-fn least_wave(wave: Int) -> Int {
+inline fn least_wave(wave: Int) -> Int {
   require 0 <= wave < waves
 
   (8 + 5 * wave) * soldier
 }
 
-// Chris Doty-Humphrey's SFC16 generator. It needs only 16-bit additions and shifts.
-type Dice { a: u16, b: u16, c: u16, count: u16 }
+// Chris Doty-Humphrey's SFC16 generator, for each lane. It needs only 16-bit additions and shifts.
+type Dice { a: Row, b: Row, c: Row, count: u16 }
 
-fn Dice.new(seed: u64) -> Dice {
-  Dice { a: u16.wrap(seed), b: u16.wrap(seed >> 16), c: u16.wrap(seed >> 32), count: 0 }
+inline fn Dice.new(key: u64, first_game: u64) -> Dice {
+  var dice = Dice { a: [0; lanes], b: [0; lanes], c: [0; lanes], count: 0 }
+  for k in 0..lanes {
+    seed = mix.nth(key, first_game +% u64(k))
+    dice.a[k] = u16.wrap(seed)
+    dice.b[k] = u16.wrap(seed >> 16)
+    dice.c[k] = u16.wrap(seed >> 32)
+  }
+
+  dice
 }
 
-fn Dice.roll(edit self) -> Int {
-  roll = @a +% @b +% @count
+inline fn Dice.roll(edit self) -> Row {
+  var rolls = [u16(0); lanes]
+  for k in 0..lanes {
+    rolls[k] = @a[k] +% @b[k] +% @count
+    @a[k] = @b[k] ^ (@b[k] >> 5)
+    @b[k] = @c[k] +% (@c[k] <<% 3)
+    @c[k] = @c[k].rotate_left(6) +% rolls[k]
+  }
+
   @count +%= 1
-  @a = @b ^ (@b >> 5)
-  @b = @c +% (@c <<% 3)
-  @c = @c.rotate_left(6) +% roll
-  roll
+  rolls
 }
 
 // Each setting gets dice of its own. If they shared them, one lucky run of games would mislead the
@@ -114,5 +143,3 @@ fn dice_key(setting: Setting, seed: u64) -> u64 {
   packed = (u64(setting.gold) << 32) | (u64(setting.reinforcements) << 16) | u64(setting.timing)
   mix.scramble(mix.nth(seed, 0) ^ packed)
 }
-
-fn game_seed(key: u64, game: u32) -> u64 { mix.nth(key, game) }

@@ -1,3 +1,87 @@
+// The rules for one game, in ordinary integers. This is the version that the vector code replaced.
+fn plain_bot_wins(setting: Setting, seed: u64) -> Bool {
+  var dice = PlainDice { a: u16.wrap(seed), b: u16.wrap(seed >> 16), c: u16.wrap(seed >> 32) }
+  var gold: Int = setting.gold, garrison = 12 * 16, walls = 600, raiders = 0
+  for turn in 1..=60 {
+    if (turn - 1) % 10 == 0 {
+      least = (8 + 5 * ((turn - 1) / 10)) * 16
+      raiders += least + 2 * least * dice.roll() / 65_536
+    }
+
+    if turn == setting.timing { garrison += setting.reinforcements * 16 }
+
+    if raiders == 0 {
+      gold += 10
+      if walls + 25 <= 600 {
+        gold -= 10
+        walls += 25
+      }
+    }
+
+    for _ in 0..2 {
+      if gold >= 20 {
+        gold -= 20
+        garrison += 16
+      }
+    }
+
+    roll = dice.roll()
+    raiders_lost = garrison * (roll % 256) / 512
+    garrison_lost = raiders * (roll / 256) / 1024
+    raiders = max(raiders - raiders_lost, 0)
+    garrison = max(garrison - garrison_lost, 0)
+
+    walls -= max(raiders - garrison, 0) / 8
+    if walls <= 0 { return false }
+  }
+
+  true
+}
+
+data PlainDice { a: u16, b: u16, c: u16, count: u16 = 0 }
+
+fn PlainDice.roll(edit self) -> Int {
+  roll = @a +% @b +% @count
+  @count +%= 1
+  @a = @b ^ (@b >> 5)
+  @b = @c +% (@c <<% 3)
+  @c = @c.rotate_left(6) +% roll
+  roll
+}
+
+fn plain_count_wins(setting: Setting, seed: u64, from: u32, to: u32) -> u32 {
+  var wins: u32 = 0
+  for game in from..to {
+    if plain_bot_wins(setting, mix.nth(dice_key(setting, seed), game)) { wins += 1 }
+  }
+
+  wins
+}
+
+// Most settings in these ranges are close enough for a slip in the rules to change some results.
+type CloseSetting = Setting where it.gold <= 1500 and it.reinforcements <= 60
+
+test "the vector code wins the same games as the plain version" (
+  setting: CloseSetting,
+  seed: u64,
+  from: u16,
+  count: u8,
+) {
+  to = u32(from) + u32(count)
+  expect count_wins(setting, seed, from, to) == plain_count_wins(setting, seed, from, to)
+}
+
+test "they agree at the ends of every range" {
+  setting = Setting {
+    gold: each(0, 800, max_gold),
+    reinforcements: each(0, 30, max_reinforcements),
+    timing: each(1, 10, 11, last_turn),
+  }
+
+  end = u32.max_value()
+  expect count_wins(setting, 1, end - 100, end) == plain_count_wins(setting, 1, end - 100, end)
+}
+
 fn percent_won(gold: Gold, reinforcements: Reinforcements, timing: Turn) -> Int {
   Int(count_wins(Setting { gold, reinforcements, timing }, 1, 0, 1000)) / 10
 }
