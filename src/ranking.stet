@@ -31,14 +31,38 @@ pub type Ranking {
   best: Heap<Trial>,
   rest: Heap<Trial>,
 }
+  claim @best.size == (@best.size + @rest.size) / @factor
+  claim is_heap(@best.items(), (a, b) => @goal.prefers(b, a))
+  claim is_heap(@rest.items(), (a, b) => @goal.prefers(a, b))
+  claim every inside in @best.items() {
+    every outside in @rest.items() { not @goal.prefers(outside, inside) }
+  }
+
+// Every result that has been added, in no particular order.
+pub spec fn Ranking.results(self) -> [Trial] { @best.items() + @rest.items() }
+
+// The rule for promotion, in terms of a plain list of results: a trial's place is one more than the
+// number that beat it, and that place has to be in the first 1 / factor of them.
+pub spec fn ranks_in_best_fraction(
+  trial: Trial,
+  results: [Trial],
+  goal: Goal,
+  factor: Int,
+) -> Bool {
+  (results.count(other => goal.prefers(other, trial)) + 1) * factor <= results.size
+}
 
 pub fn Ranking.new(goal: Goal, factor: Factor) -> Ranking {
+  claim result.results() == [] and result.goal == goal and result.factor == factor
+
   Ranking { goal, factor, best: Heap(), rest: Heap() }
 }
 
 pub fn Ranking.count(self) -> Int { @best.size + @rest.size }
 
 pub fn Ranking.add(edit self, trial: Trial) {
+  claim is_permutation(@results(), (old self).results() + [trial])
+
   goal = @goal
   var left_out = trial
   if @best.peek() is some(last) and goal.prefers(trial, last) {
@@ -55,5 +79,7 @@ pub fn Ranking.add(edit self, trial: Trial) {
 
 // The fraction is rounded down, so nothing is in it until there are `factor` results.
 pub fn Ranking.is_in_best_fraction(self, trial: Trial) -> Bool {
+  claim if result { ranks_in_best_fraction(trial, @results(), @goal, @factor) }
+
   @best.peek() is some(last) and not @goal.prefers(last, trial)
 }
