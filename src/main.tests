@@ -91,7 +91,7 @@ table Mistake    | arguments: Str                 | message: Str {
   no_halving     | "--factor 1"                   | "--factor: has to be at least 2"
   no_workers     | "--workers 0"                  | "--workers: has to be from 1 to 256"
   no_levels      | "--levels 0"                   | "--levels: has to be at least 1"
-  tiny_budget    | "--budget 255"                 | "--budget is less than --first-games, so no trial could be run"
+  tiny_budget    | "--budget 1023"                | "--budget is less than --first-games, so no trial could be run"
   long_trial     | "--factor 9223372036854775807" | "a trial can't be over 4,294,967,295 games, so lower --first-games, --factor or --levels"
 }
 

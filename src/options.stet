@@ -16,8 +16,8 @@ pub data Options {
   reinforcements: ReinforcementsRange = Range { low: 0, high: 60 },  // soldiers who come to its aid
   timing: TimingRange = Range { low: 1, high: 60 },  // the turn on which they arrive
   target: Percent = 60,  // how often the bot should win
-  budget: Positive = 20_000_000,  // the most games to play in all
-  first_games: Positive = 256,  // the games that each candidate plays at level 1
+  budget: Positive = 100_000_000,  // the most games to play in all
+  first_games: Positive = 1024,  // the games that each candidate plays at level 1
   factor: Factor = 4,  // promote the best 1 in N, to N times the games
   levels: Positive = 5,  // how many levels of effort there are
   shortlist: Positive = 5,  // how many settings to list
