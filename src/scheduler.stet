@@ -25,8 +25,66 @@ pub type Scheduler {
   pub readonly started: u32,  // The candidates below this number have been given their first job.
   pub readonly levels: List<Level>,
 }
+  claim @spent == @levels.sum(level => level.games_spent()) and 0 <= @spent <= @budget
+
+  // Each level's games begin where those of the level below end.
+  claim @levels.size > 0 and @levels[0].from == 0
+  claim every i in 1..@levels.size { @levels[i].from == @levels[i - 1].goal().games }
+
+  // The only way into a level above the first is by promotion from the one below.
+  claim @started <= @candidate_count
+  claim every candidate: u32 {
+    @levels[0].times_entered(candidate) == Int(candidate < @started)
+  }
+  claim every i in 1..@levels.size {
+    every candidate: u32 {
+      @levels[i].times_entered(candidate) == @levels[i - 1].times_promoted(candidate)
+    }
+  }
+
+// Whether `job` is the games of one level, which its candidate has now entered for the first time.
+spec fn Scheduler.has_assigned(self, job: Job, before: Scheduler) -> Bool {
+  @levels.size == before.levels.size
+    and job.level < @levels.size
+    and job.from == @levels[job.level].from
+    and job.to == @levels[job.level].goal().games
+    and before.levels[job.level].times_entered(job.candidate) == 0
+    and @levels[job.level].times_entered(job.candidate) == 1
+    and @spent == before.spent + job.to - job.from
+}
+
+// Whether `job` begins with no wins, or else carries on from a trial that could be promoted.
+spec fn Scheduler.carries_on(self, job: Job, before: Scheduler) -> Bool {
+  if job.level >= min(@levels.size, before.levels.size) { return false }
+  if job.level == 0 {
+    return @levels[0].is_playing(Trial { candidate: job.candidate, wins: 0 })
+  }
+
+  any trial: Trial {
+    trial.candidate == job.candidate
+      and before.levels[job.level - 1].may_promote(trial)
+      and @levels[job.level].is_playing(trial)
+  }
+}
+
+spec fn Scheduler.follows(self, plan: Plan) -> Bool {
+  @budget == plan.budget and @levels.size == plan.level_games.size and every i, level in @levels {
+    level.goal() == Goal { games: plan.level_games[i], target: plan.target }
+      and level.factor() == plan.factor
+  }
+}
+
+// A candidate enters a level at most once, so with this, it's never given the same game twice.
+pub proof fn levels_share_no_games(scheduler: Scheduler, lower: Size, higher: Size) {
+  require lower < higher < scheduler.levels.size
+  claim scheduler.levels[lower].goal().games <= scheduler.levels[higher].from
+
+  if lower < higher - 1 { levels_share_no_games(scheduler, lower, higher - 1) }
+}
 
 pub fn Scheduler.new(plan: Plan) -> Scheduler {
+  claim result.follows(plan) and result.spent == 0
+
   var levels = List<Level>(), from: u32 = 0
   for games in plan.level_games {
     levels.push(Level.new(from, Goal { games, target: plan.target }, plan.factor))
@@ -45,6 +103,12 @@ pub fn Scheduler.new(plan: Plan) -> Scheduler {
 // Promotes a candidate to the highest level that it can, or else starts a new one. It passes over a
 // level whose games don't all fit in the budget, so the trials in a level are always comparable.
 pub fn Scheduler.next_job(edit self) -> Job? {
+  claim if result is some(job) { @has_assigned(job, old self) and @carries_on(job, old self) }
+  claim if result is none { identical(self, old self) }
+  claim every plan: Plan {
+    if (old self).follows(plan) { @follows(plan) }
+  }
+
   for level in reverse 1..@levels.size {
     if @promote_to(level) is some(job) { return job }
   }
@@ -54,6 +118,16 @@ pub fn Scheduler.next_job(edit self) -> Job? {
 
 pub fn Scheduler.record(edit self, job: Job, wins: u32) {
   require wins <= job.to - job.from
+  claim any entered: Trial {
+    entered.candidate == job.candidate
+      and (old self).levels[job.level].is_playing(entered)
+      and @levels[job.level].is_paused_with(job.candidate, entered.wins + wins)
+  }
+
+  claim @spent == old @spent
+  claim every plan: Plan {
+    if (old self).follows(plan) { @follows(plan) }
+  }
 
   @levels[job.level].finish(job.candidate, wins)
 }
