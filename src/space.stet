@@ -59,7 +59,6 @@ pub fn Space.setting(self, candidate: u32) -> Setting {
   index = Int(shuffled(candidate, @setting_count(), @seed))
   rest = index / @gold.count()
   prove rest < @reinforcements.count() * @timing.count()
-  prove rest / @reinforcements.count() < @timing.count()
   Setting {
     gold: @gold.low + index % @gold.count(),
     reinforcements: @reinforcements.low + rest % @reinforcements.count(),
