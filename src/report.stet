@@ -26,11 +26,18 @@ pub fn shortlist_table(entries: [Entry], space: Space) -> Text {
       "{entry.level + 1}",
       Int(entry.goal.games).with_commas(),
       Int(entry.trial.wins).with_commas(),
-      "{entry.percent_won().to_fixed(1)}% ± {entry.margin().to_fixed(1)}",
+      win_rate(entry),
     ])
   }
 
   aligned(rows)
+}
+
+// It has enough decimals that a long trial's margin doesn't round to zero.
+fn win_rate(entry: Entry) -> Text {
+  margin = entry.margin()
+  decimals = if margin >= 0.1 { 1 } else if margin >= 0.01 { 2 } else { 3 }
+  "{entry.percent_won().to_fixed(decimals)}% ± {margin.to_fixed(decimals)}"
 }
 
 // Says so if the shortlist isn't what the designer was hoping for, and what she can do about it.
