@@ -13,7 +13,9 @@ pub type Level {
   pub readonly promotions: List<Promotion>,
 }
   claim @from < @ranking.goal.games
-  claim @ranking.results().size == @paused.size + @promotions.size
+
+  // The ranking has the results of the paused and promoted trials, and no others.
+  claim is_permutation(@ranking.results(), @paused.items() + @promotions.map(each => each.trial))
 
   // A candidate is playing, paused or promoted, but never two of them, and never one of them twice.
   claim every candidate: u32 { @times_entered(candidate) <= 1 }
@@ -71,6 +73,7 @@ pub fn Level.games_assigned(self) -> Int { @playing.size * @cost() }
 
 pub fn Level.enter(edit self, trial: Trial) {
   proved require @times_entered(trial.candidate) == 0
+  claim @results() == (old self).results()
   claim @is_playing(trial) and @games_spent() == (old self).games_spent() + @cost()
   claim every candidate: u32 {
     @times_entered(candidate)
@@ -112,6 +115,7 @@ pub fn Level.promote(edit self, spent: Int) -> Trial? {
   }
 
   claim if result is none { identical(self, old self) }
+  claim @results() == (old self).results()
   claim @games_spent() == (old self).games_spent()
   claim every candidate: u32 {
     @times_entered(candidate) == (old self).times_entered(candidate)

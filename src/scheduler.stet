@@ -110,6 +110,8 @@ pub fn Scheduler.next_job(edit self) -> Job? {
   }
 
   for level in reverse 1..@levels.size {
+    invariant identical(self, old self)
+
     if @promote_to(level) is some(job) { return job }
   }
 
@@ -134,6 +136,8 @@ pub fn Scheduler.record(edit self, job: Job, wins: u32) {
 
 fn Scheduler.promote_to(edit self, level: Size) -> Job? {
   require 1 <= level < @levels.size
+  claim if result is some(job) { @has_assigned(job, old self) and @carries_on(job, old self) }
+  claim if result is none { identical(self, old self) }
 
   if not @can_afford(level) { return none }
   trial = try @levels[level - 1].promote(@spent)
@@ -143,6 +147,9 @@ fn Scheduler.promote_to(edit self, level: Size) -> Job? {
 }
 
 fn Scheduler.start_candidate(edit self) -> Job? {
+  claim if result is some(job) { @has_assigned(job, old self) and @carries_on(job, old self) }
+  claim if result is none { identical(self, old self) }
+
   if @started == @candidate_count or not @can_afford(0) { return none }
   candidate = @started
   @started += 1
