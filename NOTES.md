@@ -15,3 +15,23 @@
 5. A free worker never waits for a slow one. It stops only when there's nothing left that it could
    be given.
 6. Every candidate is inside the designer's ranges, and no setting is tried twice.
+
+## Other rules
+- A result is better the nearer its win rate is to the target, from either side. A tie goes to the
+  candidate that was drawn first.
+- The best fraction is rounded down, so a level promotes nobody until it has `--factor` results.
+- A promotion isn't taken back when better results come in. Those are promoted too, so a level can
+  end up promoting more than its fraction.
+- A free worker takes a promotion to the highest level that has one, and its best candidate first.
+- A trial whose games don't all fit in the budget isn't begun, so a little may be left unspent. The
+  search also ends when every setting has been tried and nobody can be promoted.
+- The shortlist draws on all levels. It's ordered by distance from the target plus the margin, which
+  is the 95% margin of error for a bot that wins half of its games. That margin makes no allowance
+  for the candidate's having been picked from many.
+- The report says so if no listed setting has the target within its margin, or if the settings ran
+  out with over half of the budget left.
+- A game's dice depend only on the seed, the setting and the game's number. With one worker, the
+  whole report repeats exactly. With more, promotions depend on which results come in first.
+- Gold is within 0..10000, reinforcements within 0..500 and timing within 1..60. There are at most
+  256 workers, a trial has at most 4,294,967,295 games, and the budget has to cover one first trial.
+- A bad command line exits with status 2, and output that can't be written with status 1.
