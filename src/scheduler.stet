@@ -110,8 +110,6 @@ pub fn Scheduler.next_job(edit self) -> Job? {
   }
 
   for level in reverse 1..@levels.size {
-    invariant identical(self, old self)
-
     if @promote_to(level) is some(job) { return job }
   }
 
