@@ -1,4 +1,6 @@
 // SplitMix64, a generator whose numbers can be read in any order.
+import arrays
+import hint
 
 const golden_ratio: u64 = 0x9e37_79b9_7f4a_7c15
 
@@ -6,6 +8,19 @@ const golden_ratio: u64 = 0x9e37_79b9_7f4a_7c15
 pub inline fn nth(seed: u64, position: u64) -> u64 {
   scramble(seed +% (position +% 1) *% golden_ratio)
 }
+
+// Returns the n numbers from position `first` on.
+pub simd fn several<n>(seed: u64, first: u64) -> [u64; n] {
+  // If it's inlined, the compiler works out each number's low 16 bits a second time, for the dice.
+  hint.no_inline()
+
+  state = seed +% first *% golden_ratio
+  var numbers = [u64(0); n]
+  for k in 0..n { numbers[k] = scramble(state +% steps[k]) }
+  numbers
+}
+
+const steps: [u64; 96] = arrays.filled_by(k => u64(k + 1) *% golden_ratio)
 
 // Makes every bit of the result depend on every bit of `bits`.
 pub inline fn scramble(bits: u64) -> u64 {
@@ -19,4 +34,8 @@ test nth {
   0, 0         => 0xe220_a839_7b1d_cdaf
   0, 1         => 0x6e78_9e6a_a1b9_65f4
   1_234_567, 0 => 6_457_827_717_110_365_317
+}
+
+test "several numbers at once are the same as one at a time" (seed: u64, first: u64) {
+  for k, number in several<96>(seed, first) { expect number == nth(seed, first +% u64(k)) }
 }

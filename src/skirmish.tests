@@ -82,6 +82,14 @@ test "they agree at the ends of every range" {
   expect count_wins(setting, 1, end - 100, end) == plain_count_wins(setting, 1, end - 100, end)
 }
 
+// Hopeless games pile up the most raiders and damage, and rich ones hire until the last turn.
+test "they agree on hopeless settings, and wherever the gold runs out" {
+  for gold in 0..2600 by 13 {
+    setting = Setting { gold, reinforcements: gold % 7, timing: 1 + gold % last_turn }
+    expect count_wins(setting, 1, 0, 96) == plain_count_wins(setting, 1, 0, 96)
+  }
+}
+
 fn percent_won(gold: Gold, reinforcements: Reinforcements, timing: Turn) -> Int {
   Int(count_wins(Setting { gold, reinforcements, timing }, 1, 0, 1000)) / 10
 }
