@@ -7,8 +7,8 @@ fn level_with(results: [u32]) -> Level {
 
 fn Level.add_result(edit self, wins: u32) {
   candidate = u32(@result_count())
-  @enter(Trial { candidate, wins: 0 })
-  @finish(candidate, wins)
+  seat = @enter(Trial { candidate, wins: 0 })
+  @finish(seat, candidate, wins)
 }
 
 test "nothing is promoted until there's a best fraction" {
@@ -41,9 +41,9 @@ test "a late result that beats a promoted one is promoted too" {
 
 test "new wins are added to the earlier ones, and only new games are counted" {
   var level = Level.new(10, Goal { games: 40, target: 60 }, 4)
-  level.enter(Trial { candidate: 3, wins: 7 })
-  level.enter(Trial { candidate: 9, wins: 5 })
-  level.finish(3, 18)
+  seat = level.enter(Trial { candidate: 3, wins: 7 })
+  _ = level.enter(Trial { candidate: 9, wins: 5 })
+  level.finish(seat, 3, 18)
   expect level.paused_trials() == [Trial { candidate: 3, wins: 25 }]
   expect level.games_played() == 30 and level.games_assigned() == 30
 }

@@ -20,7 +20,9 @@ fn main() -> u8 {
   search = workers.run(
     Scheduler.new(plan),
     options.workers else cores.count(),
-    job => skirmish.count_wins(space.setting(job.candidate), space.seed, job.from, job.to),
+    jobs => jobs.map(
+      job => skirmish.count_wins(space.setting(job.candidate), space.seed, job.from, job.to)
+    ),
   )
 
   print_outcome(search, options) catch e {

@@ -1,6 +1,6 @@
 // Asynchronous successive halving. It decides what a free worker does next, from the results that
 // are in so far, and never waits for the rest.
-import ./level { Level }
+import ./level { Level, Seat }
 import ./ranking { Factor, Goal, Percent, Trial }
 
 pub data Plan {
@@ -16,7 +16,7 @@ pub type LevelGames = List<u32>
   where it.size > 0, it[0] > 0, every i in 1..it.size { it[i - 1] < it[i] }
 
 // An order to play a candidate's games that are numbered `from..to`.
-pub data Job { candidate: u32, level: Size, from: u32, to: u32 }
+pub data Job { candidate: u32, level: Size, from: u32, to: u32, seat: Seat = 0 }
 
 pub type Scheduler {
   pub readonly budget: Int,
@@ -25,18 +25,18 @@ pub type Scheduler {
   pub readonly started: u32,  // The candidates below this number have been given their first job.
   pub readonly levels: List<Level>,
 }
-  claim @spent == @levels.sum(level => level.games_spent()) and 0 <= @spent <= @budget
+  tested claim @spent == @levels.sum(level => level.games_spent()) and 0 <= @spent <= @budget
 
   // Each level's games begin where those of the level below end.
-  claim @levels.size > 0 and @levels[0].from == 0
-  claim every i in 1..@levels.size { @levels[i].from == @levels[i - 1].goal().games }
+  tested claim @levels.size > 0 and @levels[0].from == 0
+  tested claim every i in 1..@levels.size { @levels[i].from == @levels[i - 1].goal().games }
 
   // The only way into a level above the first is by promotion from the one below.
-  claim @started <= @candidate_count
-  claim every candidate: u32 {
+  tested claim @started <= @candidate_count
+  tested claim every candidate: u32 {
     @levels[0].times_entered(candidate) == Int(candidate < @started)
   }
-  claim every i in 1..@levels.size {
+  tested claim every i in 1..@levels.size {
     every candidate: u32 {
       @levels[i].times_entered(candidate) == @levels[i - 1].times_promoted(candidate)
     }
@@ -83,7 +83,7 @@ pub proof fn levels_share_no_games(scheduler: Scheduler, lower: Size, higher: Si
 }
 
 pub fn Scheduler.new(plan: Plan) -> Scheduler {
-  claim result.follows(plan) and result.spent == 0
+  tested claim result.follows(plan) and result.spent == 0
 
   var levels = List<Level>(), from: u32 = 0
   for games in plan.level_games {
@@ -103,9 +103,12 @@ pub fn Scheduler.new(plan: Plan) -> Scheduler {
 // Promotes a candidate to the highest level that it can, or else starts a new one. It passes over a
 // level whose games don't all fit in the budget, so the trials in a level are always comparable.
 pub fn Scheduler.next_job(edit self) -> Job? {
-  claim if result is some(job) { @has_assigned(job, old self) and @carries_on(job, old self) }
-  claim if result is none { identical(self, old self) }
-  claim every plan: Plan {
+  tested claim if result is some(job) {
+    @has_assigned(job, old self) and @carries_on(job, old self)
+  }
+
+  tested claim if result is none { identical(self, old self) }
+  tested claim every plan: Plan {
     if (old self).follows(plan) { @follows(plan) }
   }
 
@@ -116,48 +119,61 @@ pub fn Scheduler.next_job(edit self) -> Job? {
   @start_candidate()
 }
 
+// The search will go on for at least about this many games, before the budget or the settings run
+// out.
+pub fn Scheduler.games_to_come(self) -> Int {
+  unstarted = Int(@candidate_count - @started)
+  min(@budget - @spent, unstarted.saturating_mul(@levels[0].cost()))
+}
+
 pub fn Scheduler.record(edit self, job: Job, wins: u32) {
   require wins <= job.to - job.from
-  claim any entered: Trial {
+  tested claim any entered: Trial {
     entered.candidate == job.candidate
       and (old self).levels[job.level].is_playing(entered)
       and @levels[job.level].is_paused_with(job.candidate, entered.wins + wins)
   }
 
-  claim @spent == old @spent
-  claim every plan: Plan {
+  tested claim @spent == old @spent
+  tested claim every plan: Plan {
     if (old self).follows(plan) { @follows(plan) }
   }
 
-  @levels[job.level].finish(job.candidate, wins)
+  @levels[job.level].finish(job.seat, job.candidate, wins)
 }
 
 fn Scheduler.promote_to(edit self, level: Size) -> Job? {
   require 1 <= level < @levels.size
-  claim if result is some(job) { @has_assigned(job, old self) and @carries_on(job, old self) }
-  claim if result is none { identical(self, old self) }
+  tested claim if result is some(job) {
+    @has_assigned(job, old self) and @carries_on(job, old self)
+  }
+
+  tested claim if result is none { identical(self, old self) }
 
   if not @can_afford(level) { return none }
   trial = try @levels[level - 1].promote(@spent)
-  @levels[level].enter(trial)
+  seat = @levels[level].enter(trial)
   @spent += @levels[level].cost()
-  @job_for(trial.candidate, level)
+  @job_for(trial.candidate, level, seat)
 }
 
 fn Scheduler.start_candidate(edit self) -> Job? {
-  claim if result is some(job) { @has_assigned(job, old self) and @carries_on(job, old self) }
-  claim if result is none { identical(self, old self) }
+  tested claim if result is some(job) {
+    @has_assigned(job, old self) and @carries_on(job, old self)
+  }
+
+  tested claim if result is none { identical(self, old self) }
 
   if @started == @candidate_count or not @can_afford(0) { return none }
   candidate = @started
   @started += 1
-  @levels[0].enter(Trial { candidate, wins: 0 })
+  seat = @levels[0].enter(Trial { candidate, wins: 0 })
   @spent += @levels[0].cost()
-  @job_for(candidate, 0)
+  @job_for(candidate, 0, seat)
 }
 
 fn Scheduler.can_afford(self, level: Size) -> Bool { @levels[level].cost() <= @budget - @spent }
 
-fn Scheduler.job_for(self, candidate: u32, level: Size) -> Job {
-  Job { candidate, level, from: @levels[level].from, to: @levels[level].goal().games }
+fn Scheduler.job_for(self, candidate: u32, level: Size, seat: Seat) -> Job {
+  Job { candidate, level, from: @levels[level].from, to: @levels[level].goal().games, seat }
 }

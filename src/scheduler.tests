@@ -5,6 +5,9 @@ fn small_plan(budget: Int, candidate_count: u32) -> Plan {
   Plan { target: 60, budget, factor: 2, level_games: [5, 10, 20], candidate_count }
 }
 
+// Which seat a job gets is up to its level.
+fn Job.without_seat(self) -> Job { Job { ..self, seat: 0 } }
+
 fn Scheduler.take_job(edit self) -> Job { @next_job() else panic("there's no job") }
 
 test "a promotion doesn't wait for a straggler, and asks only for the games that are missing" {
@@ -12,8 +15,8 @@ test "a promotion doesn't wait for a straggler, and asks only for the games that
   _straggler = scheduler.take_job()
   scheduler.record(scheduler.take_job(), 0)
   scheduler.record(scheduler.take_job(), 3)
-  expect scheduler.next_job() == Job { candidate: 2, level: 1, from: 5, to: 10 }
-  expect scheduler.next_job() == Job { candidate: 3, level: 0, from: 0, to: 5 }
+  expect scheduler.take_job().without_seat() == Job { candidate: 2, level: 1, from: 5, to: 10 }
+  expect scheduler.take_job().without_seat() == Job { candidate: 3, level: 0, from: 0, to: 5 }
 }
 
 test "games that are assigned count against the budget before they're played" {
@@ -83,10 +86,10 @@ test "it agrees with the model, whatever order the results come in" (seed: u64, 
     if free > 0 {
       free -= 1
       next = scheduler.next_job()
-      expect next == model.allowed_jobs().first()
+      expect next?.without_seat() == model.allowed_jobs().first()
       if next is some(job) {
         running.push(job)
-        model.given.push(job)
+        model.given.push(job.without_seat())
       } else {
         has_one_stopped = true
       }

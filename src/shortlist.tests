@@ -2,8 +2,8 @@
 fn level_with(games: u32, first: u32, results: [u32]) -> Level {
   var level = Level.new(0, Goal { games, target: 60 }, 2)
   for i, wins in results {
-    level.enter(Trial { candidate: first + u32(i), wins: 0 })
-    level.finish(first + u32(i), wins)
+    seat = level.enter(Trial { candidate: first + u32(i), wins: 0 })
+    level.finish(seat, first + u32(i), wins)
   }
 
   level
