@@ -1,4 +1,5 @@
 // One level of effort. A candidate that enters it is playing, then paused, and perhaps promoted.
+import ./paused { Paused }
 import ./ranking { Factor, Goal, Ranking, Trial, ranks_in_best_fraction }
 
 // `trial` was among the best of `results` results, when the search had spent `spent` games.
@@ -14,7 +15,7 @@ pub type Level {
   seats: List<Trial?>,  // The trials that are playing, each with the wins that it entered with.
   free_seats: List<Seat>,
   playing_count: Int,
-  paused: Heap<Trial>,
+  paused: Paused,
   pub readonly promotions: List<Promotion>,
 }
   tested claim @from < @ranking.goal.games
@@ -22,7 +23,7 @@ pub type Level {
   // The ranking has the results of the paused and promoted trials, and no others.
   tested claim is_permutation(
     @ranking.results(),
-    @paused.items() + @promotions.map(each => each.trial),
+    @paused_trials() + @promotions.map(each => each.trial),
   )
 
   // A candidate is playing, paused or promoted, but never two of them, and never one of them twice.
@@ -30,7 +31,7 @@ pub type Level {
 
 pub spec fn Level.times_entered(self, candidate: u32) -> Int {
   @seats.count(seat => seat?.candidate == candidate)
-    + @paused.items().count(trial => trial.candidate == candidate)
+    + @paused_trials().count(trial => trial.candidate == candidate)
     + @times_promoted(candidate)
 }
 
@@ -40,10 +41,10 @@ pub spec fn Level.times_promoted(self, candidate: u32) -> Int {
 
 pub spec fn Level.is_playing(self, trial: Trial) -> Bool { @seats.has(trial) }
 
-pub spec fn Level.is_paused(self, trial: Trial) -> Bool { @paused.items().has(trial) }
+pub spec fn Level.is_paused(self, trial: Trial) -> Bool { @paused_trials().has(trial) }
 
 pub spec fn Level.is_paused_with(self, candidate: u32, wins: Int) -> Bool {
-  any trial in @paused.items() { trial.candidate == candidate and trial.wins == wins }
+  any trial in @paused_trials() { trial.candidate == candidate and trial.wins == wins }
 }
 
 pub spec fn Level.results(self) -> [Trial] { @ranking.results() }
@@ -55,6 +56,14 @@ pub spec fn Level.may_promote(self, trial: Trial) -> Bool {
   @is_paused(trial)
     and @times_promoted(trial.candidate) == 0
     and ranks_in_best_fraction(trial, @results(), @goal(), @factor())
+}
+
+// Looking for a promotion may unpack or reorder trials, so this is what stays the same if there's
+// none.
+pub spec fn Level.has_same_trials(self, other: Level) -> Bool {
+  @seats == other.seats
+    and is_permutation(@paused_trials(), other.paused_trials())
+    and @promotions == other.promotions
 }
 
 pub fn Level.new(from: u32, goal: Goal, factor: Factor) -> Level {
@@ -69,7 +78,7 @@ pub fn Level.new(from: u32, goal: Goal, factor: Factor) -> Level {
     seats: [],
     free_seats: [],
     playing_count: 0,
-    paused: Heap(),
+    paused: Paused.new(goal),
     promotions: [],
   }
 }
@@ -110,7 +119,7 @@ pub fn Level.enter(edit self, trial: Trial) -> Seat {
 pub fn Level.finish(edit self, seat: Seat, candidate: u32, new_wins: u32) {
   tested claim (old @seats)[seat] is some(entered)
     and entered.candidate == candidate
-    and any trial in @paused.items() {
+    and any trial in @paused_trials() {
       trial.candidate == candidate
         and trial.wins == entered.wins + new_wins
         and is_permutation(@results(), (old self).results() + [trial])
@@ -125,9 +134,8 @@ pub fn Level.finish(edit self, seat: Seat, candidate: u32, new_wins: u32) {
   @playing_count -= 1
 
   trial = Trial { candidate, wins: entered.wins + new_wins }
-  goal = @goal()
   @ranking.add(trial)
-  @paused.push(trial, (a, b) => goal.prefers(a, b))
+  @paused.push(trial)
 }
 
 // Promotes the best paused trial, if that's in the best fraction now. If it isn't, no other is.
@@ -138,19 +146,19 @@ pub fn Level.promote(edit self, spent: Int) -> Trial? {
       == (old self).times_promoted(candidate) + Int(result?.candidate == candidate)
   }
 
-  tested claim if result is none { identical(self, old self) }
+  tested claim if result is none { @has_same_trials(old self) }
   tested claim @results() == (old self).results()
   tested claim @games_spent() == (old self).games_spent()
   tested claim every candidate: u32 {
     @times_entered(candidate) == (old self).times_entered(candidate)
   }
 
-  if not @ranking.is_in_best_fraction(try @paused.peek()) { return none }
-  goal = @goal()
-  trial = try @paused.pop((a, b) => goal.prefers(a, b))
+  trial = try @paused.pop_if(best => @ranking.is_in_best_fraction(best))
   @promotions.push(Promotion { trial, results: u32(@ranking.count()), spent })
   trial
 }
 
-// The trials that have gone no further than this level, in no particular order.
-pub fn Level.paused_trials(self) -> [Trial] { @paused.unordered() }
+// The best `count` trials that have gone no further than this level, in no particular order.
+pub fn Level.best_paused(self, count: Int) -> List<Trial> { @paused.best(count) }
+
+pub fn Level.paused_trials(self) -> List<Trial> { @best_paused(Int.max_value()) }

@@ -1,6 +1,6 @@
 // Ranks the results of one level, and keeps track of which are its best fraction.
 
-// All that's kept of a paused trial, in 8 bytes. Its level says how many games it has played.
+// All that's kept of a paused trial. Its level says how many games it has played.
 pub data Trial { candidate: u32, wins: u32 }
 
 pub type Percent = Int where 0 <= it <= 100, "has to be from 0 to 100"
@@ -13,10 +13,11 @@ pub data Goal { games: u32, target: Percent }
 
 pub fn Goal.percent_won(self, trial: Trial) -> F64 { 100.0 * F64(trial.wins) / F64(@games) }
 
+// The wins that would be right on target, in hundredths.
+pub fn Goal.hundredths(self) -> Int { @target * Int(@games) }
+
 // How far a trial is from the goal, in hundredths of a win.
-pub fn Goal.miss(self, trial: Trial) -> Int {
-  (100 * Int(trial.wins) - @target * Int(@games)).abs()
-}
+pub fn Goal.miss(self, trial: Trial) -> Int { (100 * Int(trial.wins) - @hundredths()).abs() }
 
 // Too easy is as bad as too hard. A tie goes to the candidate that was drawn first.
 pub fn Goal.prefers(self, a: Trial, b: Trial) -> Bool {

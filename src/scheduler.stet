@@ -67,6 +67,13 @@ spec fn Scheduler.carries_on(self, job: Job, before: Scheduler) -> Bool {
   }
 }
 
+spec fn Scheduler.has_same_trials(self, other: Scheduler) -> Bool {
+  @spent == other.spent
+    and @started == other.started
+    and @levels.size == other.levels.size
+    and every i, level in @levels { level.has_same_trials(other.levels[i]) }
+}
+
 spec fn Scheduler.follows(self, plan: Plan) -> Bool {
   @budget == plan.budget and @levels.size == plan.level_games.size and every i, level in @levels {
     level.goal() == Goal { games: plan.level_games[i], target: plan.target }
@@ -107,7 +114,7 @@ pub fn Scheduler.next_job(edit self) -> Job? {
     @has_assigned(job, old self) and @carries_on(job, old self)
   }
 
-  tested claim if result is none { identical(self, old self) }
+  tested claim if result is none { @has_same_trials(old self) }
   tested claim every plan: Plan {
     if (old self).follows(plan) { @follows(plan) }
   }
@@ -148,7 +155,7 @@ fn Scheduler.promote_to(edit self, level: Size) -> Job? {
     @has_assigned(job, old self) and @carries_on(job, old self)
   }
 
-  tested claim if result is none { identical(self, old self) }
+  tested claim if result is none { @has_same_trials(old self) }
 
   if not @can_afford(level) { return none }
   trial = try @levels[level - 1].promote(@spent)
@@ -162,7 +169,7 @@ fn Scheduler.start_candidate(edit self) -> Job? {
     @has_assigned(job, old self) and @carries_on(job, old self)
   }
 
-  tested claim if result is none { identical(self, old self) }
+  tested claim if result is none { @has_same_trials(old self) }
 
   if @started == @candidate_count or not @can_afford(0) { return none }
   candidate = @started

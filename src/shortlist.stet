@@ -24,7 +24,7 @@ pub fn pick(levels: [Level], size: Int) -> List<Entry> {
 
   var entries = List<Entry>()
   for number, level in levels {
-    for trial in best_paused(level, size) {
+    for trial in level.best_paused(size) {
       entries.push(Entry { trial, level: number, goal: level.goal() })
     }
   }
@@ -32,19 +32,4 @@ pub fn pick(levels: [Level], size: Int) -> List<Entry> {
   entries.sort_by(entry => (entry.points_off() + entry.margin(), entry.trial.candidate))
   entries.truncate(size)
   entries
-}
-
-// A level may hold millions of trials, so this doesn't copy or sort them all.
-fn best_paused(level: Level, size: Int) -> List<Trial> {
-  goal = level.goal()
-  var best = Heap<Trial>()
-  for trial in level.paused_trials() {
-    if best.size < size {
-      best.push(trial, (a, b) => goal.prefers(b, a))
-    } else if best.peek() is some(last) and goal.prefers(trial, last) {
-      best.replace_first(trial, (a, b) => goal.prefers(b, a))
-    }
-  }
-
-  best.into_list()
 }

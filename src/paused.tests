@@ -1,0 +1,27 @@
+type Wins = u32 where it <= 100
+type Step = push(Wins) | pop | refuse
+
+test "it agrees with a sorted list" (steps: List<Step>) {
+  var paused = Paused.new(Goal { games: 100, target: 60 }), sorted = List<Trial>()
+  for i, step in steps {
+    match step {
+      :push(wins) => {
+        // Results don't arrive in the order that their candidates were drawn.
+        trial = Trial { candidate: u32(i) ^ 5, wins }
+        paused.push(trial)
+        sorted.push(trial)
+        sorted.sort_by(each => ((Int(each.wins) - 60).abs(), each.candidate))
+      }
+      :pop => {
+        expect paused.pop_if(_ => true) == sorted.first()
+        if not sorted.is_empty() { _ = sorted.remove(0) }
+      }
+      :refuse => { expect paused.pop_if(best => best != sorted[0]) is none }
+    }
+
+    for count in [2, steps.size] {
+      expect paused.best(count).sorted_by(each => each.candidate)
+        == sorted.first_items(count).sorted_by(each => each.candidate)
+    }
+  }
+}
