@@ -1,7 +1,8 @@
 // Prints the promotions of all levels in the order that they were made. There may be millions, so
 // the columns' widths are worked out first, and each line is written as it's made.
 import io
-import ./level { Level, Promotion }
+import ./level { Level }
+import ./promoted { Promotion }
 import ./report
 import ./scheduler { Scheduler }
 import ./space { Space }
@@ -41,7 +42,7 @@ pub fn write(
 fn events_in_order(levels: [Level], is_wanted: fn(u32) -> Bool) -> List<Event> {
   var events = List<Event>()
   for number, level in levels {
-    for promotion in level.promotions {
+    for promotion in level.promoted.list() {
       if is_wanted(promotion.trial.candidate) { events.push(Event { level: number, promotion }) }
     }
   }
@@ -61,9 +62,9 @@ fn cells(event: Event, search: Scheduler, space: Space) -> List<Text> {
     "{setting.reinforcements}",
     "{setting.timing}",
     "{event.level + 1}->{event.level + 2}",
-    Int(level.goal().games).with_commas(),
-    "{level.goal().percent_won(trial).to_fixed(1)}%",
-    (Int(results) / level.factor()).with_commas(),
+    Int(level.goal.games).with_commas(),
+    "{level.goal.percent_won(trial).to_fixed(1)}%",
+    (Int(results) / level.factor).with_commas(),
     Int(results).with_commas(),
   ]
 }

@@ -1,30 +1,29 @@
 // One level of effort. A candidate that enters it is playing, then paused, and perhaps promoted.
 import ./paused { Paused }
-import ./ranking { Factor, Goal, Ranking, Trial, ranks_in_best_fraction }
-
-// `trial` was among the best of `results` results, when the search had spent `spent` games.
-pub data Promotion { trial: Trial, results: u32, spent: Int }
+import ./promoted { Promoted, Promotion }
+import ./ranking { Factor, Goal, Trial, ranks_in_best_fraction }
 
 // Where a level keeps a trial while it's playing, so that its result needs no search.
 pub type Seat = u32
 
-// A candidate enters with `from` games behind it, and plays on until it has `goal().games`.
+// A candidate enters with `from` games behind it, and plays on until it has `goal.games`.
 pub type Level {
   pub readonly from: u32,
-  ranking: Ranking,
+  pub readonly goal: Goal,
+  pub readonly factor: Factor,
+  pub readonly result_count: Int,
   seats: List<Trial?>,  // The trials that are playing, each with the wins that it entered with.
   free_seats: List<Seat>,
   playing_count: Int,
   paused: Paused,
-  pub readonly promotions: List<Promotion>,
+  pub readonly promoted: Promoted,
 }
-  tested claim @from < @ranking.goal.games
+  tested claim @from < @goal.games
 
-  // The ranking has the results of the paused and promoted trials, and no others.
-  tested claim is_permutation(
-    @ranking.results(),
-    @paused_trials() + @promotions.map(each => each.trial),
-  )
+  // The counts that decide the best fraction and the games spent are those of the trials
+  // themselves.
+  tested claim @result_count == @results().size
+  tested claim @playing_count == @seats.count(seat => seat is not none)
 
   // A candidate is playing, paused or promoted, but never two of them, and never one of them twice.
   tested claim every candidate: u32 { @times_entered(candidate) <= 1 }
@@ -36,7 +35,7 @@ pub spec fn Level.times_entered(self, candidate: u32) -> Int {
 }
 
 pub spec fn Level.times_promoted(self, candidate: u32) -> Int {
-  @promotions.count(promotion => promotion.trial.candidate == candidate)
+  @promoted.list().count(promotion => promotion.trial.candidate == candidate)
 }
 
 pub spec fn Level.is_playing(self, trial: Trial) -> Bool { @seats.has(trial) }
@@ -47,15 +46,17 @@ pub spec fn Level.is_paused_with(self, candidate: u32, wins: Int) -> Bool {
   any trial in @paused_trials() { trial.candidate == candidate and trial.wins == wins }
 }
 
-pub spec fn Level.results(self) -> [Trial] { @ranking.results() }
+pub spec fn Level.results(self) -> [Trial] {
+  @paused_trials() + @promoted.list().map(each => each.trial)
+}
 
 // Games played plus games assigned.
-pub spec fn Level.games_spent(self) -> Int { (@results().size + @playing_count) * @cost() }
+pub spec fn Level.games_spent(self) -> Int { (@result_count + @playing_count) * @cost() }
 
 pub spec fn Level.may_promote(self, trial: Trial) -> Bool {
   @is_paused(trial)
     and @times_promoted(trial.candidate) == 0
-    and ranks_in_best_fraction(trial, @results(), @goal(), @factor())
+    and ranks_in_best_fraction(trial, @results(), @goal, @factor)
 }
 
 // Looking for a promotion may unpack or reorder trials, so this is what stays the same if there's
@@ -63,36 +64,32 @@ pub spec fn Level.may_promote(self, trial: Trial) -> Bool {
 pub spec fn Level.has_same_trials(self, other: Level) -> Bool {
   @seats == other.seats
     and is_permutation(@paused_trials(), other.paused_trials())
-    and @promotions == other.promotions
+    and @promoted.list() == other.promoted.list()
 }
 
 pub fn Level.new(from: u32, goal: Goal, factor: Factor) -> Level {
   require from < goal.games
-  tested claim result.from == from and result.goal() == goal and result.factor() == factor
+  tested claim result.from == from and result.goal == goal and result.factor == factor
   tested claim result.games_spent() == 0
   tested claim every candidate: u32 { result.times_entered(candidate) == 0 }
 
   Level {
     from,
-    ranking: Ranking.new(goal, factor),
+    goal,
+    factor,
+    result_count: 0,
     seats: [],
     free_seats: [],
     playing_count: 0,
     paused: Paused.new(goal),
-    promotions: [],
+    promoted: Promoted.new(goal),
   }
 }
 
-pub fn Level.goal(self) -> Goal { @ranking.goal }
-
-pub fn Level.factor(self) -> Factor { @ranking.factor }
-
 // The number of games that it takes to bring one candidate through this level.
-pub fn Level.cost(self) -> Int { Int(@goal().games) - Int(@from) }
+pub fn Level.cost(self) -> Int { Int(@goal.games) - Int(@from) }
 
-pub fn Level.result_count(self) -> Int { @ranking.count() }
-
-pub fn Level.games_played(self) -> Int { @result_count() * @cost() }
+pub fn Level.games_played(self) -> Int { @result_count * @cost() }
 
 pub fn Level.games_assigned(self) -> Int { @playing_count * @cost() }
 
@@ -134,7 +131,7 @@ pub fn Level.finish(edit self, seat: Seat, candidate: u32, new_wins: u32) {
   @playing_count -= 1
 
   trial = Trial { candidate, wins: entered.wins + new_wins }
-  @ranking.add(trial)
+  @result_count += 1
   @paused.push(trial)
 }
 
@@ -147,14 +144,16 @@ pub fn Level.promote(edit self, spent: Int) -> Trial? {
   }
 
   tested claim if result is none { @has_same_trials(old self) }
-  tested claim @results() == (old self).results()
+  tested claim is_permutation(@results(), (old self).results())
   tested claim @games_spent() == (old self).games_spent()
   tested claim every candidate: u32 {
     @times_entered(candidate) == (old self).times_entered(candidate)
   }
 
-  trial = try @paused.pop_if(best => @ranking.is_in_best_fraction(best))
-  @promotions.push(Promotion { trial, results: u32(@ranking.count()), spent })
+  // Any result that's better than the best paused trial has been promoted.
+  places = @result_count / @factor
+  trial = try @paused.pop_if(best => @promoted.has_place_for(best, places))
+  @promoted.push(Promotion { trial, results: u32(@result_count), spent })
   trial
 }
 

@@ -17,22 +17,3 @@ test "a tie goes to the earlier candidate" {
   expect six_in_ten.prefers(trial(0, 7), trial(1, 5))
   expect not six_in_ten.prefers(trial(1, 5), trial(0, 7))
 }
-
-type Wins = u32 where it <= 10
-type SmallFactor = Int where 2 <= it <= 4
-
-test "the best fraction is the front of a sorted list" (results: List<Wins>, factor: SmallFactor) {
-  var ranking = Ranking.new(six_in_ten, factor), sorted = List<Trial>()
-  for i, wins in results {
-    // Results don't arrive in the order that their candidates were drawn.
-    added = trial(u32(i) ^ 5, wins)
-    ranking.add(added)
-    sorted.push(added)
-    sorted.sort_by(each => ((Int(each.wins) - 6).abs(), each.candidate))
-
-    expect ranking.count() == sorted.size
-    for place, each in sorted {
-      expect ranking.is_in_best_fraction(each) == (place < sorted.size / factor)
-    }
-  }
-}

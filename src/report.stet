@@ -65,9 +65,9 @@ pub fn levels_table(levels: [Level]) -> Text {
   for number, level in levels {
     rows.push([
       "{number + 1}",
-      Int(level.goal().games).with_commas(),
-      level.result_count().with_commas(),
-      level.promotions.size.with_commas(),
+      Int(level.goal.games).with_commas(),
+      level.result_count.with_commas(),
+      level.promoted.count.with_commas(),
       level.games_played().with_commas(),
     ])
   }

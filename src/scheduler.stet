@@ -29,7 +29,7 @@ pub type Scheduler {
 
   // Each level's games begin where those of the level below end.
   tested claim @levels.size > 0 and @levels[0].from == 0
-  tested claim every i in 1..@levels.size { @levels[i].from == @levels[i - 1].goal().games }
+  tested claim every i in 1..@levels.size { @levels[i].from == @levels[i - 1].goal.games }
 
   // The only way into a level above the first is by promotion from the one below.
   tested claim @started <= @candidate_count
@@ -47,7 +47,7 @@ spec fn Scheduler.has_assigned(self, job: Job, before: Scheduler) -> Bool {
   @levels.size == before.levels.size
     and job.level < @levels.size
     and job.from == @levels[job.level].from
-    and job.to == @levels[job.level].goal().games
+    and job.to == @levels[job.level].goal.games
     and before.levels[job.level].times_entered(job.candidate) == 0
     and @levels[job.level].times_entered(job.candidate) == 1
     and @spent == before.spent + job.to - job.from
@@ -76,15 +76,15 @@ spec fn Scheduler.has_same_trials(self, other: Scheduler) -> Bool {
 
 spec fn Scheduler.follows(self, plan: Plan) -> Bool {
   @budget == plan.budget and @levels.size == plan.level_games.size and every i, level in @levels {
-    level.goal() == Goal { games: plan.level_games[i], target: plan.target }
-      and level.factor() == plan.factor
+    level.goal == Goal { games: plan.level_games[i], target: plan.target }
+      and level.factor == plan.factor
   }
 }
 
 // A candidate enters a level at most once, so with this, it's never given the same game twice.
 pub proof fn levels_share_no_games(scheduler: Scheduler, lower: Size, higher: Size) {
   require lower < higher < scheduler.levels.size
-  claim scheduler.levels[lower].goal().games <= scheduler.levels[higher].from
+  claim scheduler.levels[lower].goal.games <= scheduler.levels[higher].from
 
   if lower < higher - 1 { levels_share_no_games(scheduler, lower, higher - 1) }
 }
@@ -182,5 +182,5 @@ fn Scheduler.start_candidate(edit self) -> Job? {
 fn Scheduler.can_afford(self, level: Size) -> Bool { @levels[level].cost() <= @budget - @spent }
 
 fn Scheduler.job_for(self, candidate: u32, level: Size, seat: Seat) -> Job {
-  Job { candidate, level, from: @levels[level].from, to: @levels[level].goal().games, seat }
+  Job { candidate, level, from: @levels[level].from, to: @levels[level].goal.games, seat }
 }

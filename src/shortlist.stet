@@ -25,7 +25,7 @@ pub fn pick(levels: [Level], size: Int) -> List<Entry> {
   var entries = List<Entry>()
   for number, level in levels {
     for trial in level.best_paused(size) {
-      entries.push(Entry { trial, level: number, goal: level.goal() })
+      entries.push(Entry { trial, level: number, goal: level.goal })
     }
   }
 

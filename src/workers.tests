@@ -28,7 +28,7 @@ test "racing workers lose no result, count no game twice and keep to the budget"
     var paused = List<u32>()
     for level in done.levels {
       for trial in level.paused_trials() {
-        expect trial.wins == wins_in(trial.candidate, 0, level.goal().games)
+        expect trial.wins == wins_in(trial.candidate, 0, level.goal.games)
         paused.push(trial.candidate)
       }
     }
@@ -46,13 +46,13 @@ test "the others finish the search while one worker straggles" {
   })
 
   expect Clock.monotonic() - start < 1h + 1s
-  expect done.levels[2].result_count() > 0
+  expect done.levels[2].result_count > 0
 }
 
 test "it ends when there are more workers than settings" {
   simulate(only: [], () => {
     done = run(new_scheduler(1000, 2), 4, play)
-    expect done.levels.map(level => level.result_count()) == [2, 1, 0]
+    expect done.levels.map(level => level.result_count) == [2, 1, 0]
   })
 }
 
