@@ -1,11 +1,18 @@
 // Prints the promotions of all levels in the order that they were made. There may be millions, so
-// the columns' widths are worked out first, and each line is written as it's made.
+// the columns' widths are worked out first. Then the cores each lay out some lines, straight into
+// bytes, while earlier ones are being written.
+import arrays
+import cores
 import io
 import ./level { Level }
-import ./promoted { Promotion }
+import ./promoted { Promotion, Replay }
+import ./ranking { Goal, Trial }
 import ./report
 import ./scheduler { Scheduler }
 import ./space { Space }
+
+// Whose promotions to print.
+pub type Selection = all | only(Set<u32>)
 
 data Event { level: Size, promotion: Promotion }
 
@@ -14,61 +21,206 @@ const headings: [Str] = [
   "in best", "out of",
 ]
 
-// Writes a line for each promotion of a candidate that `is_wanted` accepts.
-pub fn write(
-  search: Scheduler,
-  space: Space,
-  is_wanted: fn(u32) -> Bool,
-  add: fn([u8]) fails io.Error,
-) {
-  events = events_in_order(search.levels, is_wanted)
-  if events.is_empty() {
+const candidate_column = 1
+const gold_column = 2
+const gap = "  "
+
+// About 64 KB.
+const lines_per_piece = 640
+
+type Widths = [Size; 10]
+
+// Writes a line for each selected promotion. `add` has to write to standard output.
+pub fn write(search: Scheduler, space: Space, selection: Selection, add: fn([u8]) fails io.Error) {
+  widths = column_widths(search, space, selection) else {
     add("None.\n")
     return
   }
 
-  var widths = headings.map(heading => heading.size)
-  for event in events {
-    for column, cell in cells(event, search, space) {
-      widths[column] = max(widths[column], cell.size)
-    }
-  }
-
-  add(line(headings.map(heading => "{heading}"), widths))
-  for event in events { add(line(cells(event, search, space), widths)) }
+  add(heading_line(widths))
+  _ = cores.fold_stream(
+    Merge.new(search.levels, selection),
+    (edit merge) => merge.next_events(search.levels, selection, lines_per_piece),
+    :in_order,
+    (),
+    events => lines(events, search, space, widths),
+    (edit _nothing, take piece) => Stdout.write(piece),
+  )
 }
 
-// Every job spends at least one game, so the games spent before a promotion say when it was made.
-fn events_in_order(levels: [Level], is_wanted: fn(u32) -> Bool) -> List<Event> {
+fn Selection.has(self, promotion: Promotion) -> Bool {
+  match self {
+    :all => true
+    :only(candidates) => candidates.has(promotion.trial.candidate)
+  }
+}
+
+fn Selection.next(self, level: Level, edit replay: Replay) -> Promotion? {
+  loop {
+    promotion = try level.promoted.next(edit replay)
+    if @has(promotion) { return promotion }
+  }
+}
+
+// Each level's replay, and the promotion that it has come to.
+type Merge { replays: List<Replay>, heads: List<Promotion?> }
+
+fn Merge.new(levels: [Level], selection: Selection) -> Merge {
+  var replays = levels.map(level => level.promoted.replay()), heads = List<Promotion?>()
+  for number, level in levels { heads.push(selection.next(level, edit replays[number])) }
+  Merge { replays, heads }
+}
+
+// Returns up to `most` events, or none at the end.
+fn Merge.next_events(edit self, levels: [Level], selection: Selection, most: Size) -> List<Event>? {
   var events = List<Event>()
-  for number, level in levels {
-    for promotion in level.promoted.list() {
-      if is_wanted(promotion.trial.candidate) { events.push(Event { level: number, promotion }) }
+  events.reserve(most)
+  while events.size < most {
+    (level, until) = @next_run() else break
+    while events.size < most and @heads[level] is some(promotion) and promotion.spent <= until {
+      events.push(Event { level, promotion })
+      @heads[level] = selection.next(levels[level], edit @replays[level])
     }
   }
 
-  events.sort_by_int(event => event.promotion.spent)
-  events
+  if events.is_empty() { none } else { events }
 }
 
-fn cells(event: Event, search: Scheduler, space: Space) -> List<Text> {
+// Returns the level whose promotion comes next, and when another's does. Every job spends at least
+// one game, so the games spent before a promotion say when it was made.
+fn Merge.next_run(self) -> (Size, Int)? {
+  var level: Size? = none, first = Int.max_value(), second = Int.max_value()
+  for number, head in @heads {
+    spent = head?.spent else continue
+    if spent <= first { level = number }
+    (first, second) = (min(first, spent), min(second, max(first, spent)))
+  }
+
+  (try level, second)
+}
+
+fn heading_widths() -> Widths { arrays.filled_by(column => headings[column].size) }
+
+// Returns none if no promotion is selected. Within a level, a column's widest value is its last,
+// apart from the candidate, and gold of five digits. The other headings are wider than any value.
+fn column_widths(search: Scheduler, space: Space, selection: Selection) -> Widths? {
+  var widths = heading_widths(), highest: u32? = none
+  widest_gold = digit_count(space.gold.high)
+  for number, level in search.levels {
+    var replay = level.promoted.replay(), last: Promotion? = none
+    while selection.next(level, edit replay) is some(promotion) {
+      candidate = promotion.trial.candidate
+      last = promotion
+      highest = max(highest else 0, candidate)
+      if widths[gold_column] < widest_gold {
+        widths[gold_column] = max(widths[gold_column], digit_count(space.setting(candidate).gold))
+      }
+    }
+
+    if last is some(promotion) {
+      widen(edit widths, Event { level: number, promotion }, search, space)
+    }
+  }
+
+  widths[candidate_column] = max(widths[candidate_column], name_size(try highest))
+  widths
+}
+
+fn widen(edit widths: Widths, event: Event, search: Scheduler, space: Space) {
   Promotion { trial, results, spent } = event.promotion
   level = search.levels[event.level]
-  setting = space.setting(trial.candidate)
-  [
-    spent.with_commas(),
-    report.candidate_name(trial.candidate),
-    "{setting.gold}",
-    "{setting.reinforcements}",
-    "{setting.timing}",
-    "{event.level + 1}->{event.level + 2}",
-    Int(level.goal.games).with_commas(),
-    "{level.goal.percent_won(trial).to_fixed(1)}%",
-    (Int(results) / level.factor).with_commas(),
-    Int(results).with_commas(),
+  sizes: Widths = [
+    spent.with_commas().size,
+    name_size(trial.candidate),
+    digit_count(space.setting(trial.candidate).gold),
+    0,
+    0,
+    "{event.level + 1}->{event.level + 2}".size,
+    Int(level.goal.games).with_commas().size,
+    0,
+    (Int(results) / level.factor).with_commas().size,
+    Int(results).with_commas().size,
   ]
+
+  for column, size in sizes { widths[column] = max(widths[column], size) }
 }
 
-fn line(row: [Text], widths: [Int]) -> Text {
-  List.filled_by(row.size, column => row[column].pad_start(widths[column])).join("  ") + "\n"
+fn digit_count(number: Int) -> Size { "{number}".size }
+
+fn name_size(candidate: u32) -> Size { report.candidate_name(candidate).size }
+
+fn heading_line(widths: Widths) -> Text {
+  List.filled_by(headings.size, column => headings[column].pad_start(widths[column])).join(gap)
+    + "\n"
+}
+
+// Starts with blank lines, and writes each cell backward from the end of its column.
+fn lines(events: [Event], search: Scheduler, space: Space, widths: Widths) -> List<u8> {
+  var ends = widths
+  for column in 1..ends.size { ends[column] += ends[column - 1] + gap.size }
+  line_size = ends[9] + 1
+
+  var bytes = List.filled(events.size * line_size, u8(' '))
+  for i, event in events {
+    Promotion { trial, results, spent } = event.promotion
+    level = search.levels[event.level]
+    setting = space.setting(trial.candidate)
+    tenths = tenths_won(trial, level.goal)
+
+    edit line = bytes[i * line_size..(i + 1) * line_size]
+    put_with_commas(edit line, ends[0], u64(spent))
+    name = put_digits(edit line, ends[1], u64(trial.candidate) + 1)
+    line[name - 1] = '#'
+    put_digits(edit line, ends[2], u64(setting.gold))
+    put_digits(edit line, ends[3], u64(setting.reinforcements))
+    put_digits(edit line, ends[4], u64(setting.timing))
+
+    arrow = put_digits(edit line, ends[5], u64(event.level + 2)) - 2
+    line[arrow..arrow + 2].copy_from("->")
+    put_digits(edit line, arrow, u64(event.level + 1))
+    put_with_commas(edit line, ends[6], level.goal.games)
+
+    point = ends[7] - 3
+    line[point..point + 3].copy_from([u8('.'), '0' + u8(tenths % 10), '%'])
+    put_digits(edit line, point, tenths / 10)
+
+    put_with_commas(edit line, ends[8], u64(Int(results) / level.factor))
+    put_with_commas(edit line, ends[9], results)
+    line[ends[9]] = '\n'
+  }
+
+  bytes
+}
+
+// The win rate in tenths of a percent. An exact tie goes whichever way the shortlist's float does.
+fn tenths_won(trial: Trial, goal: Goal) -> u64 {
+  halves = 2000 * u64(trial.wins) + goal.games
+  divisor = 2 * u64(goal.games)
+  if halves % divisor != 0 { return halves / divisor }
+  goal.percent_won(trial).to_fixed(1).replace(".", "").to_u64() else panic("those are digits")
+}
+
+// Writes the number just before `end`, and returns where it starts.
+inline fn put_digits(edit line: [u8], end: Int, number: u64) -> ignorable Int {
+  var at = end, rest = number
+  loop {
+    at -= 1
+    line[at] = '0' + u8(rest % 10)
+    rest /= 10
+    if rest == 0 { return at }
+  }
+}
+
+// The bytes of ",000" to ",999".
+const groups: [u32; 1000] = arrays.filled_by(n => ",{n.zero_pad(3)}".bytes.load_le32(0))
+
+inline fn put_with_commas(edit line: [u8], end: Int, number: u64) {
+  var at = end, rest = number
+  while rest >= 1000 {
+    at -= 4
+    line.store_le32(at, groups[Int(rest % 1000)])
+    rest /= 1000
+  }
+
+  put_digits(edit line, at, rest)
 }

@@ -46,11 +46,11 @@ fn print_outcome(search: Scheduler, options: Options) {
       :shortlist => {
         listed = Set.of(entries.map(entry => entry.trial.candidate))
         add("\nPromotions of the shortlist (--history all shows the rest)\n")
-        history.write(search, space, candidate => listed.has(candidate), add)
+        history.write(search, space, :only(listed), add)
       }
       :all => {
         add("\nPromotions\n")
-        history.write(search, space, _ => true, add)
+        history.write(search, space, :all, add)
       }
     }
   })
