@@ -34,9 +34,8 @@ const quiet_mark = 6554
 pub const vector_lanes = 32
 pub const max_lanes = 3 * vector_lanes
 
-// Plays n games of one setting, from number `first` on, and returns how many of the first `count`
-// were won.
-pub simd fn play_alike<n>(setting: Setting, key: u64, first: u32, count: u16) -> Int {
+// Plays n games of one setting, from number `first` on, and returns how many were won.
+pub simd fn play_alike<n>(setting: Setting, key: u64, first: u32) -> Int {
   seeds = mix.several<n>(key, first)
   var batch = Batch.new<n>(seeds, [u16(setting.gold / purse); n], setting.gold, setting.gold)
   batch.play((turn, edit garrison) => {
@@ -47,10 +46,68 @@ pub simd fn play_alike<n>(setting: Setting, key: u64, first: u32, count: u16) ->
 
   var wins: u16 = 0
   for k in 0..n {
-    wins +%= if (u16(k) < count) & (batch.damage[k] < full_walls) { 1 } else { 0 }
+    wins +%= if batch.damage[k] < full_walls { 1 } else { 0 }
   }
 
   wins
+}
+
+// Games that each have a setting of their own.
+pub type Mixed {
+  pub readonly count: Size = 0,
+  seeds: [u64; max_lanes] = [0; max_lanes],
+  gold: [u16; max_lanes] = [0; max_lanes],
+  reinforcements: [u16; max_lanes] = [0; max_lanes],
+  timing: [u16; max_lanes] = [0; max_lanes],
+}
+
+pub fn Mixed.new() -> Mixed { Mixed {} }
+
+pub fn Mixed.add(edit self, setting: Setting, key: u64, game: u32) {
+  require @count < max_lanes
+
+  @seeds[@count] = mix.nth(key, game)
+  @gold[@count] = u16(setting.gold)
+  @reinforcements[@count] = u16(setting.reinforcements)
+  @timing[@count] = u16(setting.timing)
+  @count += 1
+}
+
+// Plays the games and removes them. For each, it appends 1 if it was won, and otherwise 0.
+pub fn Mixed.play(edit self, edit won: List<u16>) {
+  match @count.ceil_div(vector_lanes) {
+    0 => {}
+    1 => won.extend(play_mixed<32>(self)[..@count])
+    2 => won.extend(play_mixed<64>(self)[..@count])
+    else => won.extend(play_mixed<96>(self)[..@count])
+  }
+
+  @count = 0
+}
+
+simd fn play_mixed<n>(games: Mixed) -> [u16; n] {
+  var seeds = [u64(0); n], funds = [u16(0); n], arriving = [u16(0); n], most_gold: u16 = 0
+  for k in 0..n { seeds[k] = games.seeds[k] }
+  for k in 0..n {
+    funds[k] = games.gold[k] / purse
+    arriving[k] = games.reinforcements[k] *% soldier
+    most_gold = max(most_gold, games.gold[k])
+  }
+
+  var batch = Batch.new<n>(seeds, funds, 0, most_gold)
+  batch.play((turn, edit garrison) => {
+    now = u16(turn)
+    for k in 0..n {
+      garrison[k] +%= if games.timing[k] == now { arriving[k] } else { 0 }
+    }
+  })
+
+  var won = [u16(0); n]
+  for k in 0..n {
+    won[k] = if batch.damage[k] < full_walls { 1 } else { 0 }
+  }
+
+  won
 }
 
 type Batch<n> {

@@ -7,9 +7,10 @@ import io
 import ./history
 import ./options { Options }
 import ./report
-import ./scheduler { Scheduler }
+import ./scheduler { Job, Scheduler }
 import ./shortlist
-import ./skirmish
+import ./skirmish { Run }
+import ./space { Space }
 import ./workers
 
 fn main() -> u8 {
@@ -17,19 +18,19 @@ fn main() -> u8 {
   plan = options.plan() catch e { return cli.report(e) }
   space = options.space()
 
-  search = workers.run(
-    Scheduler.new(plan),
-    options.workers else cores.count(),
-    jobs => jobs.map(
-      job => skirmish.count_wins(space.setting(job.candidate), space.seed, job.from, job.to)
-    ),
-  )
+  search =
+    workers.run(Scheduler.new(plan), options.workers else cores.count(), jobs => play(jobs, space))
 
   print_outcome(search, options) catch e {
     return io.report(1, "promote: the output is incomplete: {e}")
   }
 
   0
+}
+
+fn play(jobs: [Job], space: Space) -> List<u32> {
+  runs = jobs.map(job => Run { setting: space.setting(job.candidate), from: job.from, to: job.to })
+  skirmish.count_wins(runs, space.seed)
 }
 
 fn print_outcome(search: Scheduler, options: Options) {

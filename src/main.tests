@@ -38,7 +38,8 @@ test "the shortlist has the wins that its settings get in one unbroken run" with
 
       expect 600 <= setting.gold <= 800 and 30 <= setting.reinforcements <= 50
       expect setting.timing == 15
-      expect skirmish.count_wins(setting, 7, 0, u32(number(row[5]))) == number(row[6])
+      expect skirmish.count_wins([Run { setting, from: 0, to: u32(number(row[5])) }], 7)[0]
+        == number(row[6])
     }
   })
 }

@@ -3,7 +3,7 @@
 //
 // A game's dice depend only on the seed, the setting and the game's number. So a trial can be
 // paused without saving a generator, and any worker can carry on with it.
-import ./batch { max_lanes, vector_lanes }
+import ./batch { Mixed, max_lanes, vector_lanes }
 import ./mix
 
 pub const waves = 6
@@ -20,32 +20,53 @@ pub type Turn = Int where 1 <= it <= last_turn
 // The reinforcements join the garrison on the turn that `timing` gives.
 pub data Setting { gold: Gold, reinforcements: Reinforcements, timing: Turn }
 
-// Plays the games numbered `from..to`, and returns how many of them the bot won.
-pub fn count_wins(setting: Setting, seed: u64, from: u32, to: u32) -> u32 {
-  require from <= to
+// The games of a setting that are numbered `from..to`.
+pub data Run { setting: Setting, from: u32, to: u32 } where from <= to
 
-  key = dice_key(setting, seed)
-  var wins = 0
-  var first = from
-  while first < to {
-    lanes = next_batch_lanes(to - first)
-    count = u16(min(to - first, lanes))
-    wins += match lanes / vector_lanes {
-      1 => batch.play_alike<32>(setting, key, first, count)
-      2 => batch.play_alike<64>(setting, key, first, count)
-      else => batch.play_alike<96>(setting, key, first, count)
+// Plays the runs, and returns how many games of each the bot won. The games that are left over
+// after a run's whole vectors share vectors with those of the other runs.
+pub fn count_wins(runs: [Run], seed: u64) -> List<u32> {
+  var mixed = Mixed.new(), leftovers_won = List<u16>()
+  var wins = runs.map(run => {
+    key = dice_key(run.setting, seed)
+    end = run.to - run.leftover_count()
+    for game in end..run.to {
+      mixed.add(run.setting, key, game)
+      if mixed.count == max_lanes { mixed.play(edit leftovers_won) }
     }
 
-    first += count
+    play_whole_vectors(run.setting, key, run.from, end)
+  })
+
+  mixed.play(edit leftovers_won)
+  var at = 0
+  for i, run in runs {
+    for won in leftovers_won[at..at + run.leftover_count()] { wins[i] += won }
+    at += run.leftover_count()
+  }
+
+  wins
+}
+
+fn Run.leftover_count(self) -> u32 { (@to - @from) % vector_lanes }
+
+fn play_whole_vectors(setting: Setting, key: u64, from: u32, to: u32) -> u32 {
+  require (Int(to) - from) % vector_lanes == 0
+
+  var wins = 0, first = from
+  while first < to {
+    // A vector is slow by itself, so the last four are played as two pairs.
+    (games, won) = match (to - first) / vector_lanes {
+      1 => (32, batch.play_alike<32>(setting, key, first))
+      2 | 4 => (64, batch.play_alike<64>(setting, key, first))
+      else => (96, batch.play_alike<96>(setting, key, first))
+    }
+
+    first += u32(games)
+    wins += won
   }
 
   u32(wins)
-}
-
-// A vector is slow by itself, so the last four are played as two pairs.
-fn next_batch_lanes(games_left: Int) -> Int {
-  lanes = games_left.round_up(vector_lanes)
-  if lanes == 4 * vector_lanes { lanes / 2 } else { min(lanes, max_lanes) }
 }
 
 // Each setting gets dice of its own. If they shared them, one lucky run of games would mislead the

@@ -58,6 +58,10 @@ fn plain_count_wins(setting: Setting, seed: u64, from: u32, to: u32) -> u32 {
   wins
 }
 
+fn wins_in(setting: Setting, seed: u64, from: u32, to: u32) -> u32 {
+  count_wins([Run { setting, from, to }], seed)[0]
+}
+
 // Most settings in these ranges are close enough for a slip in the rules to change some results.
 type CloseSetting = Setting where it.gold <= 1500 and it.reinforcements <= 60
 
@@ -68,7 +72,16 @@ test "the vector code wins the same games as the plain version" (
   count: u8,
 ) {
   to = u32(from) + u32(count)
-  expect count_wins(setting, seed, from, to) == plain_count_wins(setting, seed, from, to)
+  expect wins_in(setting, seed, from, to) == plain_count_wins(setting, seed, from, to)
+}
+
+test "runs that share vectors each get their own wins" (
+  drawn: [(CloseSetting, u16, u8); 9],
+  seed: u64,
+) {
+  runs = drawn.map(((setting, from, count)) => Run { setting, from, to: u32(from) + count % 40 })
+  expect count_wins(runs, seed)
+    == runs.map(run => plain_count_wins(run.setting, seed, run.from, run.to))
 }
 
 test "they agree at the ends of every range" {
@@ -79,19 +92,19 @@ test "they agree at the ends of every range" {
   }
 
   end = u32.max_value()
-  expect count_wins(setting, 1, end - 100, end) == plain_count_wins(setting, 1, end - 100, end)
+  expect wins_in(setting, 1, end - 100, end) == plain_count_wins(setting, 1, end - 100, end)
 }
 
 // Hopeless games pile up the most raiders and damage, and rich ones hire until the last turn.
 test "they agree on hopeless settings, and wherever the gold runs out" {
   for gold in 0..2600 by 13 {
     setting = Setting { gold, reinforcements: gold % 7, timing: 1 + gold % last_turn }
-    expect count_wins(setting, 1, 0, 96) == plain_count_wins(setting, 1, 0, 96)
+    expect wins_in(setting, 1, 0, 96) == plain_count_wins(setting, 1, 0, 96)
   }
 }
 
 fn percent_won(gold: Gold, reinforcements: Reinforcements, timing: Turn) -> Int {
-  Int(count_wins(Setting { gold, reinforcements, timing }, 1, 0, 1000)) / 10
+  Int(wins_in(Setting { gold, reinforcements, timing }, 1, 0, 1000)) / 10
 }
 
 test "the mission runs from hopeless to certain" {
@@ -111,15 +124,15 @@ test "pausing a trial doesn't change its wins" (seed: u64, first: u8, second: u8
   setting = Setting { gold: 700, reinforcements: 40, timing: 15 }
   pause = u32(first)
   end = pause + u32(second)
-  expect count_wins(setting, seed, 0, pause) + count_wins(setting, seed, pause, end)
-    == count_wins(setting, seed, 0, end)
+  expect wins_in(setting, seed, 0, pause) + wins_in(setting, seed, pause, end)
+    == wins_in(setting, seed, 0, end)
 }
 
 // The shortlist's margins of error assume this. The variance of the wins in 100 independent games
 // is 100 p (1 - p), which is about 24 here.
 test "wins vary as much as independent games would" {
   setting = Setting { gold: 700, reinforcements: 40, timing: 15 }
-  wins = List.filled_by(400, i => F64(count_wins(setting, 1, u32(100 * i), u32(100 * i + 100))))
+  wins = List.filled_by(400, i => F64(wins_in(setting, 1, u32(100 * i), u32(100 * i + 100))))
   mean = wins.sum() / 400.0
   expect 20.0 < wins.sum(count => (count - mean).powi(2)) / 400.0 < 29.0
 }
