@@ -13,10 +13,11 @@ pub type Level {
   pub readonly factor: Factor,
   pub readonly result_count: Int,
   seats: List<Trial?>,  // The trials that are playing, each with the wins that it entered with.
-  free_seats: List<Seat>,
+  next_seat: Size,
   playing_count: Int,
   paused: Paused,
   pub readonly promoted: Promoted,
+  is_settled: Bool,  // It had nobody to promote, and no result has come in since.
 }
   tested claim @from < @goal.games
 
@@ -79,10 +80,11 @@ pub fn Level.new(from: u32, goal: Goal, factor: Factor) -> Level {
     factor,
     result_count: 0,
     seats: [],
-    free_seats: [],
+    next_seat: 0,
     playing_count: 0,
     paused: Paused.new(goal),
     promoted: Promoted.new(goal),
+    is_settled: true,
   }
 }
 
@@ -102,14 +104,18 @@ pub fn Level.enter(edit self, trial: Trial) -> Seat {
       == (old self).times_entered(candidate) + Int(candidate == trial.candidate)
   }
 
+  // Seats are given out in turn, so that a hand's are together and cores share few cache lines. At
+  // least half of them are empty, which keeps the search short.
   @playing_count += 1
-  if @free_seats.pop() is some(seat) {
-    @seats[seat] = trial
-    return seat
+  while @seats.size < 2 * @playing_count { @seats.push(none) }
+  loop {
+    seat = @next_seat
+    @next_seat = if seat + 1 < @seats.size { seat + 1 } else { 0 }
+    if @seats[seat] is none {
+      @seats[seat] = trial
+      return u32(seat)
+    }
   }
-
-  @seats.push(trial)
-  u32(@seats.size - 1)
 }
 
 // Adds the wins from this level's games to those that the candidate entered with, and pauses it.
@@ -127,11 +133,11 @@ pub fn Level.finish(edit self, seat: Seat, candidate: u32, new_wins: u32) {
 
   entered = @seats[seat].take() else panic("a result came from an empty seat")
   if entered.candidate != candidate { panic("a result came for a candidate that isn't playing") }
-  @free_seats.push(seat)
   @playing_count -= 1
 
   trial = Trial { candidate, wins: entered.wins + new_wins }
   @result_count += 1
+  @is_settled = false
   @paused.push(trial)
 }
 
@@ -150,9 +156,17 @@ pub fn Level.promote(edit self, spent: Int) -> Trial? {
     @times_entered(candidate) == (old self).times_entered(candidate)
   }
 
+  if @is_settled { none } else { @promote_best(spent) }
+}
+
+fn Level.promote_best(edit self, spent: Int) -> Trial? {
   // Any result that's better than the best paused trial has been promoted.
   places = @result_count / @factor
-  trial = try @paused.pop_if(best => @promoted.has_place_for(best, places))
+  trial = @paused.pop_if(best => @promoted.has_place_for(best, places)) else {
+    @is_settled = true
+    return none
+  }
+
   @promoted.push(Promotion { trial, results: u32(@result_count), spent })
   trial
 }

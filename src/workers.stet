@@ -6,8 +6,8 @@ import ./scheduler { Job, Scheduler }
 
 pub type WorkerCount = Int where 1 <= it <= 256, "has to be from 1 to 256"
 
-// These take about a fifth of a millisecond.
-const full_hand_games = 65_536
+// These take about a millisecond.
+const full_hand_games = 262_144
 
 port Jobs {
   // Records the wins of each job in the hand, and replaces the jobs with new ones, if there are
