@@ -3,6 +3,7 @@
 // exact order. The rest stay packed, at about two bytes a trial.
 import leb128
 import ./ranking { Goal, Trial }
+import ./tape { Place, Tape }
 
 // Bands 0 to 15 are one win wide. After that, each eight are twice as wide as the eight before.
 pub fn band_of(trial: Trial, goal: Goal) -> Size {
@@ -18,7 +19,7 @@ fn whole_wins_off(trial: Trial, goal: Goal) -> Size { goal.miss(trial) / 100 }
 pub type Packed {
   nearest: u32,           // The band is the distances from this on,
   width_bits: WidthBits,  // and has two to this power of them.
-  bytes: List<u8> = [],
+  codes: Tape = Tape.new(),
   last_candidate: u32 = 0,
   pub readonly count: Size = 0,
 }
@@ -26,7 +27,7 @@ pub type Packed {
 type WidthBits = u8 where it <= 28
 
 // A place between two packed trials, which is the start by default.
-pub data Cursor { at: Int = 0, last_candidate: u32 = 0 }
+pub data Cursor { place: Place = Place {}, last_candidate: u32 = 0 }
 
 pub fn Packed.new(band: Size) -> Packed {
   width_bits = max(band / 8 - 1, 0)
@@ -39,14 +40,14 @@ pub fn Packed.push(edit self, trial: Trial, goal: Goal) {
   step = leb128.zigzag(Int(trial.candidate) - Int(@last_candidate))
   within = u64(whole_wins_off(trial, goal) - @nearest)
   is_over = 100 * Int(trial.wins) > goal.hundredths()
-  leb128.put(edit @bytes, (((step << Int(@width_bits)) | within) << 1) | u64(Int(is_over)))
+  @codes.push((((step << Int(@width_bits)) | within) << 1) | u64(Int(is_over)))
   @last_candidate = trial.candidate
   @count += 1
 }
 
 // Returns the trial after the cursor, and moves the cursor past it.
 pub fn Packed.next(self, edit cursor: Cursor, goal: Goal) -> Trial? {
-  code = try leb128.read(@bytes, edit cursor.at)
+  code = try @codes.next(edit cursor.place)
   step = leb128.from_zigzag(code >> (Int(@width_bits) + 1))
   distance = @nearest + (Int(code >> 1) & ((1 << Int(@width_bits)) - 1))
   over = (goal.hundredths() + 99) / 100 + distance

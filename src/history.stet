@@ -25,8 +25,8 @@ const candidate_column = 1
 const gold_column = 2
 const gap = "  "
 
-// About 64 KB.
-const lines_per_piece = 640
+// About 12 KB. Larger pieces are hardly faster, and take 2 MB more.
+const lines_per_piece = 128
 
 type Widths = [Size; 10]
 

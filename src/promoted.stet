@@ -1,8 +1,8 @@
 // The trials that one level has promoted. It can say how many of them are better than another
 // trial, and replay the promotions in order.
-import leb128
 import ./bands { Cursor, Packed, band_of }
 import ./ranking { Goal, Trial }
+import ./tape { Place, Tape }
 
 // `trial` was among the best of `results` results, when the search had spent `spent` games.
 pub data Promotion { trial: Trial, results: u32, spent: Int }
@@ -15,7 +15,7 @@ pub type Promoted {
   bands: List<Band> = [],
   edge: Size = 0,         // The band that was last asked about,
   before_edge: Size = 0,  // and the number of trials in the bands before it.
-  log: List<u8> = [],
+  log: Tape = Tape.new(),
   end: Stamp = Stamp {},
 }
 
@@ -45,10 +45,10 @@ pub fn Promoted.push(edit self, promotion: Promotion) {
   @count += 1
 
   gap = Gap { results: results - @end.results, spent: spent - @end.spent }
-  leb128.put(edit @log, u64(2 * number + Int(gap != @end.gap)))
+  @log.push(u64(2 * number + Int(gap != @end.gap)))
   if gap != @end.gap {
-    leb128.put(edit @log, gap.results)
-    leb128.put(edit @log, u64(gap.spent))
+    @log.push(gap.results)
+    @log.push(u64(gap.spent))
   }
 
   @end = Stamp { results, spent, gap }
@@ -97,19 +97,19 @@ fn Band.rank_new_trials(edit self, goal: Goal) {
 }
 
 // A place between two promotions.
-pub type Replay { at: Int, stamp: Stamp, cursors: List<Cursor> }
+pub type Replay { place: Place, stamp: Stamp, cursors: List<Cursor> }
 
 pub fn Promoted.replay(self) -> Replay {
-  Replay { at: 0, stamp: Stamp {}, cursors: List.filled(@bands.size, Cursor {}) }
+  Replay { place: Place {}, stamp: Stamp {}, cursors: List.filled(@bands.size, Cursor {}) }
 }
 
 // Returns the next promotion, and moves the replay past it.
 pub fn Promoted.next(self, edit replay: Replay) -> Promotion? {
-  code = Int(try leb128.read(@log, edit replay.at))
+  code = Int(try @log.next(edit replay.place))
   edit stamp = replay.stamp
   if code % 2 == 1 {
-    results = leb128.read(@log, edit replay.at) else panic("a gap was logged")
-    spent = leb128.read(@log, edit replay.at) else panic("a gap was logged")
+    results = @log.next(edit replay.place) else panic("a gap was logged")
+    spent = @log.next(edit replay.place) else panic("a gap was logged")
     stamp.gap = Gap { results: u32(results), spent: Int(spent) }
   }
 
