@@ -19,12 +19,12 @@ pub type Level {
   pub readonly promoted: Promoted,
   is_settled: Bool,  // It had nobody to promote, and no result has come in since.
 }
-  tested claim @from < @goal.games
+  claim @from < @goal.games
 
   // The counts that decide the best fraction and the games spent are those of the trials
   // themselves.
   tested claim @result_count == @results().size
-  tested claim @playing_count == @seats.count(seat => seat is not none)
+  claim @playing_count == @seats.count(seat => seat is not none)
 
   // A candidate is playing, paused or promoted, but never two of them, and never one of them twice.
   tested claim every candidate: u32 { @times_entered(candidate) <= 1 }
@@ -70,9 +70,9 @@ pub spec fn Level.has_same_trials(self, other: Level) -> Bool {
 
 pub fn Level.new(from: u32, goal: Goal, factor: Factor) -> Level {
   require from < goal.games
-  tested claim result.from == from and result.goal == goal and result.factor == factor
-  tested claim result.games_spent() == 0
-  tested claim every candidate: u32 { result.times_entered(candidate) == 0 }
+  claim result.from == from and result.goal == goal and result.factor == factor
+  claim result.games_spent() == 0
+  claim every candidate: u32 { result.times_entered(candidate) == 0 }
 
   Level {
     from,
@@ -96,10 +96,10 @@ pub fn Level.games_played(self) -> Int { @result_count * @cost() }
 pub fn Level.games_assigned(self) -> Int { @playing_count * @cost() }
 
 pub fn Level.enter(edit self, trial: Trial) -> Seat {
-  proved require @times_entered(trial.candidate) == 0
-  tested claim @results() == (old self).results()
-  tested claim @is_playing(trial) and @games_spent() == (old self).games_spent() + @cost()
-  tested claim every candidate: u32 {
+  tested claim (old self).times_entered(trial.candidate) == 0
+  claim @results() == (old self).results()
+  claim @is_playing(trial) and @games_spent() == (old self).games_spent() + @cost()
+  claim every candidate: u32 {
     @times_entered(candidate)
       == (old self).times_entered(candidate) + Int(candidate == trial.candidate)
   }
@@ -128,7 +128,7 @@ pub fn Level.finish(edit self, seat: Seat, candidate: u32, new_wins: u32) {
         and is_permutation(@results(), (old self).results() + [trial])
     }
 
-  tested claim @games_spent() == (old self).games_spent()
+  claim @games_spent() == (old self).games_spent()
   tested claim every other: u32 { @times_entered(other) == (old self).times_entered(other) }
 
   entered = @seats[seat].take() else panic("a result came from an empty seat")
@@ -151,7 +151,7 @@ pub fn Level.promote(edit self, spent: Int) -> Trial? {
 
   tested claim if result is none { @has_same_trials(old self) }
   tested claim is_permutation(@results(), (old self).results())
-  tested claim @games_spent() == (old self).games_spent()
+  claim @games_spent() == (old self).games_spent()
   tested claim every candidate: u32 {
     @times_entered(candidate) == (old self).times_entered(candidate)
   }

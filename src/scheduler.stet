@@ -25,14 +25,14 @@ pub type Scheduler {
   pub readonly started: u32,  // The candidates below this number have been given their first job.
   pub readonly levels: List<Level>,
 }
-  tested claim @spent == @levels.sum(level => level.games_spent()) and 0 <= @spent <= @budget
+  claim @spent == @levels.sum(level => level.games_spent()) and 0 <= @spent <= @budget
 
   // Each level's games begin where those of the level below end.
-  tested claim @levels.size > 0 and @levels[0].from == 0
-  tested claim every i in 1..@levels.size { @levels[i].from == @levels[i - 1].goal.games }
+  claim @levels.size > 0 and @levels[0].from == 0
+  claim every i in 1..@levels.size { @levels[i].from == @levels[i - 1].goal.games }
 
   // The only way into a level above the first is by promotion from the one below.
-  tested claim @started <= @candidate_count
+  claim @started <= @candidate_count
   tested claim every candidate: u32 {
     @levels[0].times_entered(candidate) == Int(candidate < @started)
   }
@@ -42,15 +42,19 @@ pub type Scheduler {
     }
   }
 
-// Whether `job` is the games of one level, which its candidate has now entered for the first time.
+// Whether `job` is the games of one level, and they've now been counted against the budget.
 spec fn Scheduler.has_assigned(self, job: Job, before: Scheduler) -> Bool {
   @levels.size == before.levels.size
     and job.level < @levels.size
     and job.from == @levels[job.level].from
     and job.to == @levels[job.level].goal.games
+    and @spent == before.spent + job.to - job.from
+}
+
+spec fn Scheduler.is_first_entry(self, job: Job, before: Scheduler) -> Bool {
+  job.level < min(@levels.size, before.levels.size)
     and before.levels[job.level].times_entered(job.candidate) == 0
     and @levels[job.level].times_entered(job.candidate) == 1
-    and @spent == before.spent + job.to - job.from
 }
 
 // Whether `job` begins with no wins, or else carries on from a trial that could be promoted.
@@ -90,7 +94,7 @@ pub proof fn levels_share_no_games(scheduler: Scheduler, lower: Size, higher: Si
 }
 
 pub fn Scheduler.new(plan: Plan) -> Scheduler {
-  tested claim result.follows(plan) and result.spent == 0
+  claim result.follows(plan) and result.spent == 0
 
   var levels = List<Level>(), from: u32 = 0
   for games in plan.level_games {
@@ -110,12 +114,11 @@ pub fn Scheduler.new(plan: Plan) -> Scheduler {
 // Promotes a candidate to the highest level that it can, or else starts a new one. It passes over a
 // level whose games don't all fit in the budget, so the trials in a level are always comparable.
 pub fn Scheduler.next_job(edit self) -> Job? {
-  tested claim if result is some(job) {
-    @has_assigned(job, old self) and @carries_on(job, old self)
-  }
-
+  claim if result is some(job) { @has_assigned(job, old self) } else { @spent == old @spent }
+  tested claim if result is some(job) { @is_first_entry(job, old self) }
+  tested claim if result is some(job) { @carries_on(job, old self) }
   tested claim if result is none { @has_same_trials(old self) }
-  tested claim every plan: Plan {
+  claim every plan: Plan {
     if (old self).follows(plan) { @follows(plan) }
   }
 
@@ -141,8 +144,8 @@ pub fn Scheduler.record(edit self, job: Job, wins: u32) {
       and @levels[job.level].is_paused_with(job.candidate, entered.wins + wins)
   }
 
-  tested claim @spent == old @spent
-  tested claim every plan: Plan {
+  claim @spent == old @spent
+  claim every plan: Plan {
     if (old self).follows(plan) { @follows(plan) }
   }
 
@@ -151,10 +154,9 @@ pub fn Scheduler.record(edit self, job: Job, wins: u32) {
 
 fn Scheduler.promote_to(edit self, level: Size) -> Job? {
   require 1 <= level < @levels.size
-  tested claim if result is some(job) {
-    @has_assigned(job, old self) and @carries_on(job, old self)
-  }
-
+  claim if result is some(job) { @has_assigned(job, old self) } else { @spent == old @spent }
+  tested claim if result is some(job) { @is_first_entry(job, old self) }
+  tested claim if result is some(job) { @carries_on(job, old self) }
   tested claim if result is none { @has_same_trials(old self) }
 
   if not @can_afford(level) { return none }
@@ -165,10 +167,9 @@ fn Scheduler.promote_to(edit self, level: Size) -> Job? {
 }
 
 fn Scheduler.start_candidate(edit self) -> Job? {
-  tested claim if result is some(job) {
-    @has_assigned(job, old self) and @carries_on(job, old self)
-  }
-
+  claim if result is some(job) { @has_assigned(job, old self) } else { @spent == old @spent }
+  tested claim if result is some(job) { @is_first_entry(job, old self) }
+  tested claim if result is some(job) { @carries_on(job, old self) }
   tested claim if result is none { @has_same_trials(old self) }
 
   if @started == @candidate_count or not @can_afford(0) { return none }
