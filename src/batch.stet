@@ -156,8 +156,7 @@ inline fn Batch.fight_wave<n>(
 ) {
   require 0 <= wave < waves
 
-  // A wave's strength is between this and three times as much.
-  least = u16((8 + 5 * wave) * soldier)
+  least = u16(least_wave(wave))
   sizes = @dice.roll(wave * (turns_per_wave + 1))
   for k in 0..n { @raiders[k] +%= least +% fraction_of(2 * least, sizes[k]) }
 
@@ -212,9 +211,9 @@ inline fn Batch.strike<n>(edit self, rolls: [u16; n], counts_quiet: Bool) {
 inline fn Batch.settle_quiet_turns<n>(edit self, wave: Int) {
   funds_before = @funds
   for k in 0..n {
-    quiet_turns = fraction_of(@damage[k], 10)
+    quiet_turns = quiet_turns_in(@damage[k])
     damage = @damage[k] -% quiet_turns *% quiet_mark
-    repairs = min(quiet_turns, fraction_of(damage, 65_536 / repair_points + 1))
+    repairs = min(quiet_turns, whole_repairs(damage))
     @damage[k] = if damage < full_walls { damage -% repairs *% repair_points } else { full_walls }
     @funds[k] +%= quiet_turns -% repairs
   }
@@ -227,6 +226,14 @@ inline fn Batch.settle_quiet_turns<n>(edit self, wave: Int) {
     @garrison[k] +%= hires *% soldier
   }
 }
+
+// A wave's strength is between this and three times as much. The first wave is number 0.
+inline fn least_wave(wave: Int) -> Int { (8 + 5 * wave) * soldier }
+
+// These two divide by multiplying, which is exact wherever the answer is used.
+inline fn quiet_turns_in(damage: u16) -> u16 { fraction_of(damage, 65_536 / quiet_mark + 1) }
+
+inline fn whole_repairs(damage: u16) -> u16 { fraction_of(damage, 65_536 / repair_points + 1) }
 
 // Returns this many 65,536ths of the amount, in one instruction.
 inline fn fraction_of(amount: u16, parts: u16) -> u16 { u16((u32(amount) * u32(parts)) >> 16) }
