@@ -7,9 +7,7 @@
 // repairs and hiring are all settled at its end.
 //
 // Nothing wraps but the dice. The garrison stays under 11,000, and the raiders under 6,000.
-import arrays
 import ./dice { Dice }
-import ./mix
 import ./skirmish { Gold, Setting, turns_per_wave, waves }
 
 // Armies are measured in points of strength, so that a soldier can be wounded.
@@ -34,9 +32,8 @@ const quiet_mark = 6554
 pub const vector_lanes = 32
 pub const max_lanes = 3 * vector_lanes
 
-// Plays n games of one setting, from number `first` on, and returns how many were won.
-pub simd fn play_alike<n>(setting: Setting, key: u64, first: u32) -> Int {
-  seeds = mix.several<n>(key, first)
+// Plays n games of one setting, with a seed for each, and returns how many were won.
+pub simd fn play_alike<n>(setting: Setting, seeds: [u64; n]) -> Int {
   var batch = Batch.new<n>(seeds, [u16(setting.gold / purse); n], setting.gold, setting.gold)
   batch.play((turn, edit garrison) => {
     if turn == setting.timing {
@@ -63,10 +60,10 @@ pub type Mixed {
 
 pub fn Mixed.new() -> Mixed { Mixed {} }
 
-pub fn Mixed.add(edit self, setting: Setting, key: u64, game: u32) {
+pub fn Mixed.add(edit self, setting: Setting, seed: u64) {
   require @count < max_lanes
 
-  @seeds[@count] = mix.nth(key, game)
+  @seeds[@count] = seed
   @gold[@count] = u16(setting.gold)
   @reinforcements[@count] = u16(setting.reinforcements)
   @timing[@count] = u16(setting.timing)
@@ -238,7 +235,13 @@ inline fn whole_repairs(damage: u16) -> u16 { fraction_of(damage, 65_536 / repai
 // Returns this many 65,536ths of the amount, in one instruction.
 inline fn fraction_of(amount: u16, parts: u16) -> u16 { u16((u32(amount) * u32(parts)) >> 16) }
 
-const byte_weights: [i8; 2 * max_lanes] = arrays.filled_by(at => i8(at % 2 * 64))
+const byte_weights: [i8; 2 * max_lanes] = high_byte_weights()
+
+fn high_byte_weights() -> [i8; 2 * max_lanes] {
+  var weights = [i8(0); 2 * max_lanes]
+  for k in 0..max_lanes { weights[2 * k + 1] = 64 }
+  weights
+}
 
 // This is one instruction, vpmaddubsw, where a shift and a mask would be two. The clamp never
 // changes a value, but the compiler needs it to recognize that instruction.

@@ -1,11 +1,16 @@
 // Chris Doty-Humphrey's SFC16 generator, for each of n vector lanes. It needs only 16-bit additions
 // and shifts.
-import arrays
 
 const max_rolls = 66
 
 // The generator's counter for each roll, as a whole vector. Loading it takes no arithmetic.
-const counters: [[u16; 32]; max_rolls] = arrays.filled_by(number => [u16(number); 32])
+const counters: [[u16; 32]; max_rolls] = all_counters()
+
+fn all_counters() -> [[u16; 32]; max_rolls] {
+  var all = [[u16(0); 32]; max_rolls]
+  for number in 0..max_rolls { all[number] = [u16(number); 32] }
+  all
+}
 
 pub type Dice<n> { a: [u16; n], b: [u16; n], c: [u16; n] }
 

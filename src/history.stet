@@ -1,7 +1,6 @@
 // Prints the promotions of all levels in the order that they were made. There may be millions, so
 // the columns' widths are worked out first. Then the cores each lay out some lines, straight into
 // bytes, while earlier ones are being written.
-import arrays
 import cores
 import io
 import ./level { Level }
@@ -99,7 +98,11 @@ fn Merge.next_run(self) -> (Size, Int)? {
   (try level, second)
 }
 
-fn heading_widths() -> Widths { arrays.filled_by(column => headings[column].size) }
+fn heading_widths() -> Widths {
+  var widths: Widths = [0; 10]
+  for column, heading in headings { widths[column] = heading.size }
+  widths
+}
 
 // Returns none if no promotion is selected. Within a level, a column's widest value is its last,
 // apart from the candidate, and gold of five digits. The other headings are wider than any value.
@@ -212,7 +215,13 @@ inline fn put_digits(edit line: [u8], end: Int, number: u64) -> ignorable Int {
 }
 
 // The bytes of ",000" to ",999".
-const groups: [u32; 1000] = arrays.filled_by(n => ",{n.zero_pad(3)}".bytes.load_le32(0))
+const groups: [u32; 1000] = all_groups()
+
+fn all_groups() -> [u32; 1000] {
+  var all = [u32(0); 1000]
+  for n in 0..1000 { all[n] = ",{n.zero_pad(3)}".bytes.load_le32(0) }
+  all
+}
 
 inline fn put_with_commas(edit line: [u8], end: Int, number: u64) {
   var at = end, rest = number

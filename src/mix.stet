@@ -1,6 +1,4 @@
 // SplitMix64, a generator whose numbers can be read in any order.
-import arrays
-import hint
 
 const golden_ratio: u64 = 0x9e37_79b9_7f4a_7c15
 
@@ -9,18 +7,22 @@ pub inline fn nth(seed: u64, position: u64) -> u64 {
   scramble(seed +% (position +% 1) *% golden_ratio)
 }
 
-// Returns the n numbers from position `first` on.
+// Returns the n numbers from position `first` on. Call it from ordinary code. In a simd function
+// it would be inlined, and a number's low bits may then be worked out a second time.
 pub simd fn several<n>(seed: u64, first: u64) -> [u64; n] {
-  // If it's inlined, the compiler works out each number's low 16 bits a second time, for the dice.
-  hint.no_inline()
-
   state = seed +% first *% golden_ratio
   var numbers = [u64(0); n]
   for k in 0..n { numbers[k] = scramble(state +% steps[k]) }
   numbers
 }
 
-const steps: [u64; 96] = arrays.filled_by(k => u64(k + 1) *% golden_ratio)
+const steps: [u64; 96] = all_steps()
+
+fn all_steps() -> [u64; 96] {
+  var all = [u64(0); 96]
+  for k in 0..96 { all[k] = u64(k + 1) *% golden_ratio }
+  all
+}
 
 // Makes every bit of the result depend on every bit of `bits`.
 pub inline fn scramble(bits: u64) -> u64 {

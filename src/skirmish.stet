@@ -31,7 +31,7 @@ pub fn count_wins(runs: [Run], seed: u64) -> List<u32> {
     key = dice_key(run.setting, seed)
     end = run.to - run.leftover_count()
     for game in end..run.to {
-      mixed.add(run.setting, key, game)
+      mixed.add(run.setting, mix.nth(key, game))
       if mixed.count == max_lanes { mixed.play(edit leftovers_won) }
     }
 
@@ -57,9 +57,9 @@ fn play_whole_vectors(setting: Setting, key: u64, from: u32, to: u32) -> u32 {
   while first < to {
     // A vector is slow by itself, so the last four are played as two pairs.
     (games, won) = match (to - first) / vector_lanes {
-      1 => (32, batch.play_alike<32>(setting, key, first))
-      2 | 4 => (64, batch.play_alike<64>(setting, key, first))
-      else => (96, batch.play_alike<96>(setting, key, first))
+      1 => (32, batch.play_alike<32>(setting, mix.several<32>(key, first)))
+      2 | 4 => (64, batch.play_alike<64>(setting, mix.several<64>(key, first)))
+      else => (96, batch.play_alike<96>(setting, mix.several<96>(key, first)))
     }
 
     first += u32(games)

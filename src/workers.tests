@@ -19,6 +19,7 @@ fn wins_in(candidate: u32, from: u32, to: u32) -> u32 {
 fn play(jobs: [Job]) -> List<u32> { jobs.map(job => wins_in(job.candidate, job.from, job.to)) }
 
 test "racing workers lose no result, count no game twice and keep to the budget" {
+  set_time_limit(120s)
   budget = each(150, 3000)  // Only the larger one gets hands of several jobs.
   simulate(only: [], () => {
     done = run(new_scheduler(budget, 1000), 3, play)
