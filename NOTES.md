@@ -5,6 +5,8 @@
   the promotions of the shortlisted candidates, and `--history all` prints every one.
 - Whose are the reinforcements, and what is "timing"? Here they join the bot's side, and timing is
   the turn on which they arrive.
+- May a free worker take several short trials at once? Here it does, if there are other workers,
+  since a short trial takes less time than a turn at the lock. It's free again when all are played.
 
 ## Rules that must always hold
 1. A candidate is promoted only while it ranks in its level's best fraction.
@@ -23,6 +25,9 @@
 - A promotion isn't taken back when better results come in. Those are promoted too, so a level can
   end up promoting more than its fraction.
 - A free worker takes a promotion to the highest level that has one, and its best candidate first.
+- With several workers, a free one goes on taking jobs in that order until it has 262,144 games, and
+  hands in their results together. They all count as assigned, and no other worker can take them
+  over. It takes fewer near either end of a search, down to one. A lone worker always takes one.
 - A trial whose games don't all fit in the budget isn't begun, so a little may be left unspent. The
   search also ends when every setting has been tried and nobody can be promoted.
 - The shortlist draws on all levels. It's ordered by distance from the target plus the margin, which

@@ -37,30 +37,51 @@ games spent  candidate  gold  reinforcements  timing  level  games  win rate  in
 The last line says that after 3,439,616 games, #1301 went up to level 3, being among the best 82 of
 the 330 results at level 2. Leave out `--workers` to use every core. `--help` lists all the options.
 
-On four cores with AVX-512, the default search of 100 million games takes a third of a second. One
-of 15 billion games, over 2 million candidates, takes 50 seconds and about 100 MB. A paused trial is
-8 bytes, which are kept in two heaps. Workers share one lock, so very short trials, or far more
-workers than cores, slow the search down.
+## Speed
+On four cores with AVX-512:
+
+| Search | Candidates | Time | Memory |
+|-|-|-|-|
+| The default, of 100 million games | 21,000 | 0.09 s | 2.5 MB |
+| `--budget 2000000000` | 475,000 | 1.8 s | 4.5 MB |
+| `--budget 1000000000 --first-games 100 --factor 3 --levels 8 --history all` | 1.7 million | 1.0 s | 12 MB |
+| `--budget 15000000000` | 3.6 million | 13 s | 17 MB |
+
+With only AVX2, the games take over three times as long.
+
+- The skirmish plays 96 games at once (src/batch.stet).
+- Workers share one lock, so when trials are short, a free worker takes up to about a millisecond of
+  them at a time (src/workers.stet).
+- A paused trial is packed into about 2 bytes, and a promotion into about 3. Only those near the edge
+  of a level's best fraction are kept in exact order, at 8 bytes each (src/bands.stet). If most
+  results tie, as with `--first-games 1`, that can be most of them.
 
 ## What's proved
 These hold for the scheduler, in whatever order results come in:
-- A candidate is promoted only while it ranks in its level's best fraction, and only once from that
-  level. Which of two results is the better is only tested.
-- A promoted candidate keeps its wins, and its next games begin where its last ones ended. It's
-  never given the same game twice, and new wins are added to its earlier ones.
 - Games played plus games assigned never exceed the budget.
+- Each job is exactly one level's games, and each level's games begin where those of the level below
+  end.
 
 It's also proved that every candidate's setting is inside your ranges.
 
 ## What's only tested
+These two are written as `tested claim`s, which are checked on the tests' calls. They aren't proved,
+because nothing yet proves that packed trials come back as they went in, or are ranked correctly.
+- A candidate is promoted only while it ranks in its level's best fraction, and only once from that
+  level.
+- A promoted candidate keeps its wins, and new ones are added to them. It enters each level at most
+  once, so it's never given the same game twice.
+
+The rest have ordinary tests:
 - The scheduler gives out every job that the rules allow, in the right order, so no worker stops
   while there's work for it. It's compared with a slow model.
 - Workers play just the games that they're given, lose no result and don't wait for a straggler.
   That's tried in simulated races and on real threads.
-- The skirmish, which plays 64 games at once, agrees with a plain version, and pausing a trial
-  doesn't change its wins.
+- The skirmish and the history's table each agree with a plain version, and pausing a trial doesn't
+  change its wins.
 - No setting is tried twice.
-- Reading the options, picking the shortlist and printing the report.
+- Which of two results is the better, reading the options, picking the shortlist and printing the
+  report.
 
 At run time, it checks that each result is for a candidate that's playing, and has no more wins than
 games.
