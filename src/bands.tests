@@ -8,9 +8,9 @@ fn within(goal: Goal, trial: Trial) -> Trial {
 fn expect_round_trip(trials: [Trial], goal: Goal) {
   for band in Set.of(trials.map(trial => band_of(trial, goal))) {
     added = trials.filter(trial => band_of(trial, goal) == band)
-    var packed = Packed.new(band)
-    for trial in added { packed.push(trial, goal) }
-    expect packed.trials(goal) == added and packed.count == added.size
+    var packed = Packed.new(band, goal)
+    for trial in added { packed.push(trial) }
+    expect packed.trials() == added and packed.count == added.size
   }
 }
 

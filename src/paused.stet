@@ -18,14 +18,14 @@ pub fn Paused.push(edit self, trial: Trial) {
   goal = @goal
   number = band_of(trial, goal)
   while @bands.size <= number {
-    @bands.push(Band { ordered: Heap(), packed: Packed.new(@bands.size) })
+    @bands.push(Band { ordered: Heap(), packed: Packed.new(@bands.size, goal) })
   }
 
   @first = min(@first, number)
   if number <= @reached {
     @bands[number].ordered.push(trial, (a, b) => goal.prefers(a, b))
   } else {
-    @bands[number].packed.push(trial, goal)
+    @bands[number].packed.push(trial)
   }
 }
 
@@ -38,9 +38,9 @@ pub fn Paused.pop_if(edit self, accepts: fn(Trial) -> Bool) -> Trial? {
   goal = @goal
   edit band = @bands[@reached]
   if band.packed.count > 0 {
-    packed = replace(edit band.packed, Packed.new(@reached))
+    packed = replace(edit band.packed, Packed.new(@reached, goal))
     var cursor = Cursor {}
-    while packed.next(edit cursor, goal) is some(trial) {
+    while packed.next(edit cursor) is some(trial) {
       band.ordered.push(trial, (a, b) => goal.prefers(a, b))
     }
   }
@@ -56,9 +56,7 @@ pub fn Paused.best(self, count: Int) -> List<Trial> {
     if best.size == count { break }
     for trial in band.ordered.unordered() { keep_best(edit best, count, trial, @goal) }
     var cursor = Cursor {}
-    while band.packed.next(edit cursor, @goal) is some(trial) {
-      keep_best(edit best, count, trial, @goal)
-    }
+    while band.packed.next(edit cursor) is some(trial) { keep_best(edit best, count, trial, @goal) }
   }
 
   best.into_list()

@@ -39,8 +39,8 @@ pub fn Promoted.new(goal: Goal) -> Promoted { Promoted { goal } }
 pub fn Promoted.push(edit self, promotion: Promotion) {
   Promotion { trial, results, spent } = promotion
   number = band_of(trial, @goal)
-  while @bands.size <= number { @bands.push(Band { packed: Packed.new(@bands.size) }) }
-  @bands[number].packed.push(trial, @goal)
+  while @bands.size <= number { @bands.push(Band { packed: Packed.new(@bands.size, @goal) }) }
+  @bands[number].packed.push(trial)
   @before_edge += Int(number < @edge)
   @count += 1
 
@@ -87,7 +87,7 @@ fn Band.has_place_for(edit self, trial: Trial, places: Int, goal: Goal) -> Bool 
 }
 
 fn Band.rank_new_trials(edit self, goal: Goal) {
-  while @packed.next(edit @unranked, goal) is some(trial) {
+  while @packed.next(edit @unranked) is some(trial) {
     if @back.peek() is some(next) and goal.prefers(next, trial) {
       @back.push(trial, (a, b) => goal.prefers(a, b))
     } else {
@@ -115,7 +115,7 @@ pub fn Promoted.next(self, edit replay: Replay) -> Promotion? {
 
   stamp.results += stamp.gap.results
   stamp.spent += stamp.gap.spent
-  trial = @bands[code / 2].packed.next(edit replay.cursors[code / 2], @goal)
+  trial = @bands[code / 2].packed.next(edit replay.cursors[code / 2])
     else panic("each promotion in the log has a trial in its band")
 
   Promotion { trial, results: stamp.results, spent: stamp.spent }
