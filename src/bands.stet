@@ -30,7 +30,7 @@ pub type Packed {
   pub readonly count: Size = 0,
   pub readonly added: ProofOnly<List<Trial>> = proof_only([]),
 }
-  claim @count == @added.size == @codes.numbers.size
+  claim @count == @added.size == @codes.numbers.size and @is_at(Cursor {}, 0)
   claim @last_candidate == candidate_before(@added, @count)
   claim every i, trial in @added {
     @format.means(@codes.numbers[i], trial, candidate_before(@added, i))
@@ -63,7 +63,7 @@ spec fn Format.means(self, code: u64, trial: Trial, last_candidate: u32) -> Bool
 }
 
 pub fn Packed.new(band: Size, goal: Goal) -> Packed {
-  claim result.added == [] and result.is_at(Cursor {}, 0)
+  claim result.added == []
 
   width_bits = max(band / 8 - 1, 0)
   nearest = u32((band - 8 * width_bits) << width_bits)

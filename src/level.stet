@@ -162,11 +162,12 @@ pub fn Level.promote(edit self, spent: Int) -> Trial? {
 fn Level.promote_best(edit self, spent: Int) -> Trial? {
   // Any result that's better than the best paused trial has been promoted.
   places = @result_count / @factor
-  trial = @paused.pop_if(best => @promoted.has_place_for(best, places)) else {
+  if not (@paused.peek() is some(best) and @promoted.has_place_for(best, places)) {
     @is_settled = true
     return none
   }
 
+  trial = @paused.pop() else panic("it was just seen")
   @promoted.push(Promotion { trial, results: u32(@result_count), spent })
   trial
 }

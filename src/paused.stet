@@ -1,20 +1,50 @@
 // The trials that are waiting at one level, as a queue with the best first. Most never come near
 // the front, and those stay packed.
-import ./bands { Cursor, Packed, band_of }
-import ./ranking { Goal, Trial }
+import ./bands { Cursor, Packed, band_of, earlier_bands_are_better }
+import ./ranking { Goal, Trial, is_better }
 
 pub type Paused {
-  goal: Goal,
+  pub readonly goal: Goal,
   bands: List<Band> = [],
   first: Size = 0,    // The bands before this one are empty.
   reached: Size = 0,  // The band where the best trial was last found. Later ones pack new trials.
+  pub readonly trials: ProofOnly<List<Trial>> = proof_only([]),
 }
+  claim @first <= @bands.size
+  claim every number, band in @bands {
+    band.is_valid(number, @goal) and (number >= @first or band.trials().size == 0)
+  }
+
+  // The bands hold just these trials.
+  claim every trial: Trial { @trials.count_of(trial) == @copies(trial) }
 
 type Band { ordered: Heap<Trial>, packed: Packed }
 
-pub fn Paused.new(goal: Goal) -> Paused { Paused { goal } }
+pub spec fn Paused.is_best(self, trial: Trial) -> Bool {
+  @trials.has(trial) and every other in @trials { not is_better(other, trial, @goal) }
+}
+
+spec fn Paused.copies(self, trial: Trial) -> Int {
+  number = band_of(trial, @goal)
+  if number < @bands.size { @bands[number].trials().count_of(trial) } else { 0 }
+}
+
+spec fn Band.trials(self) -> [Trial] { @ordered.items() + @packed.added }
+
+spec fn Band.is_valid(self, number: Int, goal: Goal) -> Bool {
+  is_heap(@ordered.items(), (a, b) => goal.prefers(a, b))
+    and every trial in @trials() { band_of(trial, goal) == number }
+}
+
+pub fn Paused.new(goal: Goal) -> Paused {
+  claim result.goal == goal and result.trials == []
+
+  Paused { goal }
+}
 
 pub fn Paused.push(edit self, trial: Trial) {
+  claim @trials == old @trials + [trial]
+
   goal = @goal
   number = band_of(trial, goal)
   while @bands.size <= number {
@@ -27,36 +57,80 @@ pub fn Paused.push(edit self, trial: Trial) {
   } else {
     @bands[number].packed.push(trial)
   }
+
+  @trials = proof_only(@trials + [trial])
 }
 
-// Removes and returns the best trial, if `accepts` does.
-pub fn Paused.pop_if(edit self, accepts: fn(Trial) -> Bool) -> Trial? {
+// Returns the best trial. It may have to unpack a band to find it.
+pub fn Paused.peek(edit self) -> Trial? {
+  claim @trials == old @trials
+  claim if result is some(best) { @is_best(best) } else { @trials == [] }
+  claim if result is some(best) {
+    @first < @bands.size and @bands[@first].ordered.items().first() == best
+  }
+
   while @first < @bands.size and @bands[@first].is_empty() { @first += 1 }
   if @first == @bands.size { return none }
   @reached = @first
 
-  goal = @goal
-  edit band = @bands[@reached]
-  if band.packed.count > 0 {
-    packed = replace(edit band.packed, Packed.new(@reached, goal))
-    var cursor = Cursor {}
-    while packed.next(edit cursor) is some(trial) {
-      band.ordered.push(trial, (a, b) => goal.prefers(a, b))
-    }
+  if @bands[@first].packed.count > 0 { @bands[@first].unpack(@first, @goal) }
+  proof front_is_best(self)
+  @bands[@first].ordered.peek()
+}
+
+// Removes and returns the best trial.
+pub fn Paused.pop(edit self) -> Trial? {
+  claim if result is some(best) {
+    (old self).is_best(best) and is_permutation(@trials + [best], old @trials)
+  } else {
+    old @trials == [] and @trials == []
   }
 
-  if not accepts(try band.ordered.peek()) { return none }
-  band.ordered.pop((a, b) => goal.prefers(a, b))
+  best = try @peek()
+  goal = @goal
+  @bands[@first].ordered.pop((a, b) => goal.prefers(a, b))
+  @trials = proof_only(@trials.without(@trials.find(best) else 0))
+  best
+}
+
+fn Band.unpack(edit self, number: Size, goal: Goal) {
+  proved require @is_valid(number, goal)
+  claim @is_valid(number, goal) and @packed.count == 0
+  claim is_permutation(@trials(), (old self).trials())
+
+  packed = replace(edit @packed, Packed.new(number, goal))
+  var cursor = Cursor {}
+  spec var passed = 0
+  while packed.next(edit cursor) is some(trial) {
+    invariant packed.is_at(cursor, passed) and 0 <= passed <= packed.count
+    invariant is_permutation(@ordered.items(), (old @ordered).items() + packed.added[..passed])
+    invariant is_heap(@ordered.items(), (a, b) => goal.prefers(a, b))
+
+    @ordered.push(trial, (a, b) => goal.prefers(a, b))
+    spec passed += 1
+  }
 }
 
 // Returns the best `count` trials, or all of them if there are fewer, in no particular order.
 pub fn Paused.best(self, count: Int) -> List<Trial> {
+  claim every trial in result { @trials.has(trial) }
+
   var best = Heap<Trial>()
   for band in @bands {
+    invariant every kept in best.items() { @trials.has(kept) }
+
+    prove every trial in band.trials() { @copies(trial) > 0 }
     if best.size == count { break }
     for trial in band.ordered.unordered() { keep_best(edit best, count, trial, @goal) }
     var cursor = Cursor {}
-    while band.packed.next(edit cursor) is some(trial) { keep_best(edit best, count, trial, @goal) }
+    spec var passed = 0
+    while band.packed.next(edit cursor) is some(trial) {
+      invariant band.packed.is_at(cursor, passed) and 0 <= passed <= band.packed.count
+      invariant every kept in best.items() { @trials.has(kept) }
+
+      keep_best(edit best, count, trial, @goal)
+      spec passed += 1
+    }
   }
 
   best.into_list()
@@ -66,9 +140,26 @@ fn Band.is_empty(self) -> Bool { @ordered.size + @packed.count == 0 }
 
 // Even one band may hold millions of trials, so they aren't all copied or sorted.
 fn keep_best(edit best: Heap<Trial>, count: Int, trial: Trial, goal: Goal) {
+  claim every kept in best.items() { kept == trial or (old best).items().has(kept) }
+
   if best.size < count {
     best.push(trial, (a, b) => goal.prefers(b, a))
   } else if best.peek() is some(last) and goal.prefers(trial, last) {
     best.replace_first(trial, (a, b) => goal.prefers(b, a))
+  }
+}
+
+proof fn front_is_best(paused: Paused) {
+  require paused.first < paused.bands.size
+  require paused.bands[paused.first].packed.count == 0
+    and paused.bands[paused.first].ordered.size > 0
+  claim paused.is_best(paused.bands[paused.first].ordered.items()[0])
+
+  goal = paused.goal
+  front = paused.bands[paused.first].ordered.items()
+  heap_root_is_minimum(front, (a, b) => goal.prefers(a, b))
+  prove every other in paused.trials { not is_better(other, front[0], goal) } by {
+    prove paused.copies(other) > 0
+    if band_of(other, goal) > paused.first { earlier_bands_are_better(front[0], other, goal) }
   }
 }

@@ -1,5 +1,5 @@
 type Wins = u32 where it <= 100
-type Step = push(Wins) | pop | refuse
+type Step = push(Wins) | pop | peek
 
 test "it agrees with a sorted list" (steps: List<Step>) {
   var paused = Paused.new(Goal { games: 100, target: 60 }), sorted = List<Trial>()
@@ -13,10 +13,10 @@ test "it agrees with a sorted list" (steps: List<Step>) {
         sorted.sort_by(each => ((Int(each.wins) - 60).abs(), each.candidate))
       }
       :pop => {
-        expect paused.pop_if(_ => true) == sorted.first()
+        expect paused.pop() == sorted.first()
         if not sorted.is_empty() { _ = sorted.remove(0) }
       }
-      :refuse => { expect paused.pop_if(best => best != sorted[0]) is none }
+      :peek => { expect paused.peek() == sorted.first() }
     }
 
     for count in [2, steps.size] {
