@@ -59,5 +59,9 @@ pub spec fn ranks_in_best_fraction(
   goal: Goal,
   factor: Int,
 ) -> Bool {
-  (results.count(other => is_better(other, trial, goal)) + 1) * factor <= results.size
+  (count_better(results, trial, goal) + 1) * factor <= results.size
+}
+
+pub spec fn count_better(results: [Trial], trial: Trial, goal: Goal) -> Int {
+  results.count(other => is_better(other, trial, goal))
 }
