@@ -1,22 +1,20 @@
 // The trials that one level has promoted. It can say how many of them are better than another
 // trial, and replay the promotions in order.
 import ./bands { Cursor, Packed, band_of, earlier_bands_are_better }
+import ./journal { Bookmark, Entry, Journal }
 import ./ranking { Goal, Trial, count_better, is_better }
-import ./tape { Place, Tape }
 
 // `trial` was among the best of `results` results, when the search had spent `spent` games.
 pub data Promotion { trial: Trial, results: u32, spent: Int }
 
-// The trials are packed in their bands, so the log only needs each promotion's band and its Gap. A
-// bit beside the band says whether the gap follows, or is the same as the last, as it is in a hand.
+// The trials are packed in their bands, and the journal says in which order they came.
 pub type Promoted {
   pub readonly goal: Goal,
   pub readonly count: Size = 0,
   bands: List<Band> = [],
   edge: Size = 0,         // The band that was last asked about,
   before_edge: Size = 0,  // and the number of trials in the bands before it.
-  log: Tape = Tape.new(),
-  end: Stamp = Stamp {},
+  journal: Journal = Journal.new(),
   pub readonly made: ProofOnly<List<Promotion>> = proof_only([]),
 }
   // The bands hold just the trials of the promotions that were made.
@@ -27,6 +25,7 @@ pub type Promoted {
   }
 
   claim @edge <= @bands.size and @before_edge == count_before(@trials(), @edge, @goal)
+  claim @journal.entries == @made.map(promotion => entry_for(promotion, @goal))
 
 // The trials before `unranked` are also in one of the heaps, which meet somewhere in the band:
 // `front` has its worst trial on top, and `back` has its best. Most bands never need them.
@@ -37,13 +36,11 @@ type Band {
   back: Heap<Trial> = Heap(),
 }
 
-// How many results came in and how many games were spent, between one promotion and the next.
-data Gap { results: u32 = 0, spent: Int = 0 }
-
-// When a promotion was made, and the gap that led up to it.
-data Stamp { results: u32 = 0, spent: Int = 0, gap: Gap = Gap {} }
-
 pub spec fn Promoted.trials(self) -> [Trial] { @made.map(promotion => promotion.trial) }
+
+spec fn entry_for(promotion: Promotion, goal: Goal) -> Entry {
+  Entry { band: band_of(promotion.trial, goal), results: promotion.results, spent: promotion.spent }
+}
 
 spec fn in_band(trials: [Trial], number: Int, goal: Goal) -> [Trial] {
   trials.filter(trial => band_of(trial, goal) == number)
@@ -54,6 +51,8 @@ spec fn count_before(trials: [Trial], number: Int, goal: Goal) -> Int {
 }
 
 spec fn Band.is_ranked(self, goal: Goal) -> Bool {
+  opaque
+
   ranked = @front.size + @back.size
   ranked <= @packed.count
     and @packed.is_at(@unranked, ranked)
@@ -76,20 +75,33 @@ pub fn Promoted.push(edit self, promotion: Promotion) {
 
   Promotion { trial, results, spent } = promotion
   number = band_of(trial, @goal)
-  while @bands.size <= number { @bands.push(Band { packed: Packed.new(@bands.size, @goal) }) }
-  @bands[number].packed.push(trial)
+  @add_bands(number + 1)
+  spec before = @bands
+  spec trials = @trials()
+  @bands[number].push(trial)
   @before_edge += Int(number < @edge)
   @count += 1
+  @journal.push(Entry { band: number, results, spent })
+  @made = proof_only(@made + [promotion])
+  prove @trials() == trials + [trial]
+  prove every other, band in @bands { band.packed.added == in_band(@trials(), other, @goal) } by {
+    prove before[other].packed.added == in_band(trials, other, @goal)
+  }
+}
 
-  gap = Gap { results: results - @end.results, spent: spent - @end.spent }
-  @log.push(u64(2 * number + Int(gap != @end.gap)))
-  if gap != @end.gap {
-    @log.push(gap.results)
-    @log.push(u64(gap.spent))
+fn Promoted.add_bands(edit self, count: Size) {
+  claim @bands.size >= count
+
+  while @bands.size < count { @bands.push(Band { packed: Packed.new(@bands.size, @goal) }) }
+}
+
+fn Band.push(edit self, trial: Trial) {
+  claim @packed.added == old @packed.added + [trial]
+  claim every goal: Goal {
+    if (old self).is_ranked(goal) { @is_ranked(goal) }
   }
 
-  @end = Stamp { results, spent, gap }
-  @made = proof_only(@made + [promotion])
+  @packed.push(trial)
 }
 
 // Whether fewer than `places` of the trials are better than this one. Any question can be asked,
@@ -182,33 +194,53 @@ fn Band.rank_new_trials(edit self, goal: Goal) {
 }
 
 // A place between two promotions.
-pub type Replay { place: Place, stamp: Stamp, cursors: List<Cursor> }
+pub type Replay { bookmark: Bookmark, cursors: List<Cursor> }
+
+// Whether exactly `passed` promotions come before the replay.
+spec fn Promoted.is_at(self, replay: Replay, passed: Int) -> Bool {
+  0 <= passed <= @count
+    and @journal.is_at(replay.bookmark, passed)
+    and replay.cursors.size == @bands.size
+    and every number, band in @bands {
+      band.packed.is_at(replay.cursors[number], in_band(@trials()[..passed], number, @goal).size)
+    }
+}
 
 pub fn Promoted.replay(self) -> Replay {
-  Replay { place: Place {}, stamp: Stamp {}, cursors: List.filled(@bands.size, Cursor {}) }
+  claim @is_at(result, 0)
+
+  Replay { bookmark: Bookmark {}, cursors: List.filled(@bands.size, Cursor {}) }
 }
 
 // Returns the next promotion, and moves the replay past it.
 pub fn Promoted.next(self, edit replay: Replay) -> Promotion? {
-  code = Int(try @log.next(edit replay.place))
-  edit stamp = replay.stamp
-  if code % 2 == 1 {
-    results = @log.next(edit replay.place) else panic("a gap was logged")
-    spent = @log.next(edit replay.place) else panic("a gap was logged")
-    stamp.gap = Gap { results: u32(results), spent: Int(spent) }
+  claim every passed in 0..@count {
+    if @is_at(old replay, passed) { result == @made[passed] and @is_at(replay, passed + 1) }
   }
 
-  stamp.results += stamp.gap.results
-  stamp.spent += stamp.gap.spent
-  trial = @bands[code / 2].packed.next(edit replay.cursors[code / 2])
-    else panic("each promotion in the log has a trial in its band")
+  claim if @is_at(old replay, @count) { result is none }
 
-  Promotion { trial, results: stamp.results, spent: stamp.spent }
+  prove every passed in 0..@count { is_next_in_band(@trials(), passed, @goal) } by {
+    bands_keep_order(@trials(), passed, @goal)
+  }
+
+  Entry { band, results, spent } = try @journal.next(edit replay.bookmark)
+  trial = @bands[band].packed.next(edit replay.cursors[band])
+    else panic("each entry in the journal has a trial in its band")
+
+  Promotion { trial, results, spent }
 }
 
 pub fn Promoted.list(self) -> List<Promotion> {
+  claim result == @made
+
   var promotions = List<Promotion>(), replay = @replay()
-  while @next(edit replay) is some(promotion) { promotions.push(promotion) }
+  while @next(edit replay) is some(promotion) {
+    invariant @is_at(replay, promotions.size) and promotions == @made[..promotions.size]
+
+    promotions.push(promotion)
+  }
+
   promotions
 }
 
@@ -246,4 +278,26 @@ proof fn tops_bound_the_count(band: Band, trial: Trial, goal: Goal) {
   heap_root_is_minimum(band.back.items(), (a, b) => goal.prefers(a, b))
   prove count_better(band.packed.added, trial, goal)
     == count_better(band.front.items(), trial, goal) + count_better(band.back.items(), trial, goal)
+}
+
+// The trial at `at` comes next in its own band, and the other bands stay where they are.
+spec fn is_next_in_band(trials: [Trial], at: Int, goal: Goal) -> Bool {
+  require 0 <= at < trials.size
+
+  own = band_of(trials[at], goal)
+  in_band(trials, own, goal).get(in_band(trials[..at], own, goal).size) == trials[at]
+    and every number: Int {
+      in_band(trials[..at + 1], number, goal).size
+        == in_band(trials[..at], number, goal).size + Int(number == own)
+    }
+}
+
+proof fn bands_keep_order(trials: [Trial], at: Int, goal: Goal) {
+  require 0 <= at < trials.size
+  claim is_next_in_band(trials, at, goal)
+
+  own = band_of(trials[at], goal)
+  prove trials == trials[..at] + [trials[at]] + trials[at + 1..]
+  prove in_band(trials, own, goal)
+    == in_band(trials[..at], own, goal) + [trials[at]] + in_band(trials[at + 1..], own, goal)
 }

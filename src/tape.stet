@@ -10,7 +10,7 @@ pub type Tape {
   pub readonly numbers: ProofOnly<List<u64>> = proof_only([]),  // All that were added,
   places: ProofOnly<List<Place>> = proof_only([Place {}]),      // and the places around them.
 }
-  claim @places.size == @numbers.size + 1 and @places[0] == Place {}
+  claim @places.size == @numbers.size + 1 and @is_at(Place {}, 0)
   claim @places[@numbers.size].page == @full_pages.size
     and @places[@numbers.size].at == @last_page.size
   claim every i, number in @numbers {
