@@ -1,7 +1,7 @@
 // One level of effort. A candidate that enters it is playing, then paused, and perhaps promoted.
 import ./paused { Paused }
 import ./promoted { Promoted, Promotion }
-import ./ranking { Factor, Goal, Trial, ranks_in_best_fraction }
+import ./ranking { Factor, Goal, Trial, count_better, is_better, ranks_in_best_fraction }
 
 // Where a level keeps a trial while it's playing, so that its result needs no search.
 pub type Seat = u32
@@ -18,60 +18,84 @@ pub type Level {
   paused: Paused,
   pub readonly promoted: Promoted,
   is_settled: Bool,  // It had nobody to promote, and no result has come in since.
+  pub readonly entrants: ProofOnly<List<Trial>>,  // Each has the wins that it entered with.
+  pub readonly results: ProofOnly<List<Trial>>,  // These are in the order that they came in.
 }
-  claim @from < @goal.games
+  claim @from < @goal.games and @paused.goal == @goal and @promoted.goal == @goal
 
   // The counts that decide the best fraction and the games spent are those of the trials
   // themselves.
-  tested claim @result_count == @results().size
+  claim @result_count == @results.size
+  claim is_permutation(@results, @paused.trials + @promoted.trials())
   claim @playing_count == @seats.count(seat => seat is not none)
 
   // A candidate is playing, paused or promoted, but never two of them, and never one of them twice.
-  tested claim every candidate: u32 { @times_entered(candidate) <= 1 }
+  claim every candidate: u32 { @times_entered(candidate) <= 1 }
+  claim every candidate: u32 { @times_entered(candidate) == times_in(@entrants, candidate) }
+  claim every seat in @seats {
+    if seat is some(trial) { @entrants.has(trial) }
+  }
+
+  // Nobody has more wins than games, as could happen if a game were counted twice.
+  claim every trial in @entrants { trial.wins <= @from }
+  claim every trial in @results { trial.wins <= @goal.games }
+
+  // Each promotion in the history was in the best fraction of the results that it says were in.
+  claim every promotion in @promoted.made { was_earned(promotion, @results, @goal, @factor) }
+
+  claim if @is_settled {
+    every trial in @paused.trials { not ranks_in_best_fraction(trial, @results, @goal, @factor) }
+  }
+
+pub spec fn times_in(trials: [Trial], candidate: u32) -> Int {
+  trials.count(trial => trial.candidate == candidate)
+}
 
 pub spec fn Level.times_entered(self, candidate: u32) -> Int {
   @seats.count(seat => seat?.candidate == candidate)
-    + @paused_trials().count(trial => trial.candidate == candidate)
+    + times_in(@paused.trials, candidate)
     + @times_promoted(candidate)
 }
 
 pub spec fn Level.times_promoted(self, candidate: u32) -> Int {
-  @promoted.list().count(promotion => promotion.trial.candidate == candidate)
+  times_in(@promoted.trials(), candidate)
 }
 
 pub spec fn Level.is_playing(self, trial: Trial) -> Bool { @seats.has(trial) }
 
-pub spec fn Level.is_paused(self, trial: Trial) -> Bool { @paused_trials().has(trial) }
-
 pub spec fn Level.is_paused_with(self, candidate: u32, wins: Int) -> Bool {
-  any trial in @paused_trials() { trial.candidate == candidate and trial.wins == wins }
-}
-
-pub spec fn Level.results(self) -> [Trial] {
-  @paused_trials() + @promoted.list().map(each => each.trial)
+  any trial in @paused.trials { trial.candidate == candidate and trial.wins == wins }
 }
 
 // Games played plus games assigned.
 pub spec fn Level.games_spent(self) -> Int { (@result_count + @playing_count) * @cost() }
 
 pub spec fn Level.may_promote(self, trial: Trial) -> Bool {
-  @is_paused(trial)
+  @results.has(trial)
     and @times_promoted(trial.candidate) == 0
-    and ranks_in_best_fraction(trial, @results(), @goal, @factor)
+    and ranks_in_best_fraction(trial, @results, @goal, @factor)
+}
+
+spec fn was_earned(promotion: Promotion, results: [Trial], goal: Goal, factor: Int) -> Bool {
+  promotion.results <= results.size
+    and results[..promotion.results].has(promotion.trial)
+    and ranks_in_best_fraction(promotion.trial, results[..promotion.results], goal, factor)
 }
 
 // Looking for a promotion may unpack or reorder trials, so this is what stays the same if there's
 // none.
 pub spec fn Level.has_same_trials(self, other: Level) -> Bool {
   @seats == other.seats
-    and is_permutation(@paused_trials(), other.paused_trials())
-    and @promoted.list() == other.promoted.list()
+    and @entrants == other.entrants
+    and @results == other.results
+    and @paused.trials == other.paused.trials
+    and @promoted.made == other.promoted.made
 }
 
 pub fn Level.new(from: u32, goal: Goal, factor: Factor) -> Level {
   require from < goal.games
   claim result.from == from and result.goal == goal and result.factor == factor
-  claim result.games_spent() == 0
+  claim result.games_spent() == 0 and result.entrants == [] and result.promoted.made == []
   claim every candidate: u32 { result.times_entered(candidate) == 0 }
 
   Level {
@@ -85,6 +109,8 @@ pub fn Level.new(from: u32, goal: Goal, factor: Factor) -> Level {
     paused: Paused.new(goal),
     promoted: Promoted.new(goal),
     is_settled: true,
+    entrants: proof_only([]),
+    results: proof_only([]),
   }
 }
 
@@ -96,40 +122,50 @@ pub fn Level.games_played(self) -> Int { @result_count * @cost() }
 pub fn Level.games_assigned(self) -> Int { @playing_count * @cost() }
 
 pub fn Level.enter(edit self, trial: Trial) -> Seat {
-  tested claim (old self).times_entered(trial.candidate) == 0
-  claim @results() == (old self).results()
+  proved require @times_entered(trial.candidate) == 0 and trial.wins <= @from
+  claim @entrants == old @entrants + [trial] and @results == old @results
   claim @is_playing(trial) and @games_spent() == (old self).games_spent() + @cost()
   claim every candidate: u32 {
     @times_entered(candidate)
       == (old self).times_entered(candidate) + Int(candidate == trial.candidate)
   }
 
-  // Seats are given out in turn, so that a hand's are together and cores share few cache lines. At
-  // least half of them are empty, which keeps the search short.
+  seat = @find_empty_seat()
+  @seats[seat] = trial
   @playing_count += 1
-  while @seats.size < 2 * @playing_count { @seats.push(none) }
+  @entrants = proof_only(@entrants + [trial])
+  u32(seat)
+}
+
+// Seats are given out in turn, so that a hand's are together and cores share few cache lines. At
+// least half of them are empty, which keeps the search short.
+fn Level.find_empty_seat(edit self) -> Size {
+  claim result < @seats.size and @seats[result] is none
+  claim every candidate: u32 {
+    @times_entered(candidate) == (old self).times_entered(candidate)
+  }
+
+  while @seats.size < 2 * (@playing_count + 1) { @seats.push(none) }
   loop {
     seat = @next_seat
     @next_seat = if seat + 1 < @seats.size { seat + 1 } else { 0 }
-    if @seats[seat] is none {
-      @seats[seat] = trial
-      return u32(seat)
-    }
+    if @seats[seat] is none { return seat }
   }
 }
 
 // Adds the wins from this level's games to those that the candidate entered with, and pauses it.
 pub fn Level.finish(edit self, seat: Seat, candidate: u32, new_wins: u32) {
-  tested claim (old @seats)[seat] is some(entered)
+  require new_wins <= @cost()
+  claim (old @seats)[seat] is some(entered)
     and entered.candidate == candidate
-    and any trial in @paused_trials() {
-      trial.candidate == candidate
-        and trial.wins == entered.wins + new_wins
-        and is_permutation(@results(), (old self).results() + [trial])
-    }
+    and @results.last() is some(trial)
+    and trial.candidate == candidate
+    and trial.wins == entered.wins + new_wins
+    and @results == old @results + [trial]
+    and @paused.trials == old @paused.trials + [trial]
 
   claim @games_spent() == (old self).games_spent()
-  tested claim every other: u32 { @times_entered(other) == (old self).times_entered(other) }
+  claim every other: u32 { @times_entered(other) == (old self).times_entered(other) }
 
   entered = @seats[seat].take() else panic("a result came from an empty seat")
   if entered.candidate != candidate { panic("a result came for a candidate that isn't playing") }
@@ -139,40 +175,81 @@ pub fn Level.finish(edit self, seat: Seat, candidate: u32, new_wins: u32) {
   @result_count += 1
   @is_settled = false
   @paused.push(trial)
+  @results = proof_only(@results + [trial])
 }
 
 // Promotes the best paused trial, if that's in the best fraction now. If it isn't, no other is.
 pub fn Level.promote(edit self, spent: Int) -> Trial? {
-  tested claim if result is some(trial) { (old self).may_promote(trial) }
-  tested claim every candidate: u32 {
+  claim if result is some(trial) { (old self).may_promote(trial) }
+  claim if result is some(trial) {
+    @promoted.made == old @promoted.made + [Promotion { trial, results: u32(@result_count), spent }]
+  }
+
+  claim every candidate: u32 {
     @times_promoted(candidate)
       == (old self).times_promoted(candidate) + Int(result?.candidate == candidate)
   }
 
-  tested claim if result is none { @has_same_trials(old self) }
-  tested claim is_permutation(@results(), (old self).results())
+  claim if result is none { @has_same_trials(old self) }
+  claim @results == old @results
   claim @games_spent() == (old self).games_spent()
-  tested claim every candidate: u32 {
+  claim every candidate: u32 {
     @times_entered(candidate) == (old self).times_entered(candidate)
   }
 
-  if @is_settled { none } else { @promote_best(spent) }
-}
-
-fn Level.promote_best(edit self, spent: Int) -> Trial? {
-  // Any result that's better than the best paused trial has been promoted.
-  places = @result_count / @factor
-  if not (@paused.peek() is some(best) and @promoted.has_place_for(best, places)) {
+  if @is_settled { return none }
+  trial = @find_promotion() else {
     @is_settled = true
     return none
   }
 
-  trial = @paused.pop() else panic("it was just seen")
+  _ = @paused.pop()
   @promoted.push(Promotion { trial, results: u32(@result_count), spent })
+  prove @promoted.trials() == (old self).promoted.trials() + [trial]
   trial
+}
+
+fn Level.find_promotion(edit self) -> Trial? {
+  claim @has_same_trials(old self)
+  claim if result is some(trial) {
+    @may_promote(trial) and @paused.is_only_best(trial)
+  } else {
+    every trial in @paused.trials { not ranks_in_best_fraction(trial, @results, @goal, @factor) }
+  }
+
+  best = try @paused.peek()
+  proof best_decides(self, best)
+  if @promoted.has_place_for(best, @result_count / @factor) { best } else { none }
 }
 
 // The best `count` trials that have gone no further than this level, in no particular order.
 pub fn Level.best_paused(self, count: Int) -> List<Trial> { @paused.best(count) }
 
 pub fn Level.paused_trials(self) -> List<Trial> { @best_paused(Int.max_value()) }
+
+// Any result that's better than the best paused trial has been promoted, and no other paused trial
+// ranks as high.
+proof fn best_decides(level: Level, best: Trial) {
+  require level.paused.is_best(best)
+  claim level.paused.is_only_best(best)
+  claim if count_better(level.promoted.trials(), best, level.goal)
+      < level.result_count / level.factor {
+    level.may_promote(best)
+  } else {
+    every trial in level.paused.trials {
+      not ranks_in_best_fraction(trial, level.results, level.goal, level.factor)
+    }
+  }
+
+  (paused, results, goal) = (level.paused.trials, level.results, level.goal)
+  prove count_better(paused, best, goal) == 0
+  prove count_better(results, best, goal) == count_better(level.promoted.trials(), best, goal)
+  prove level.times_entered(best.candidate) <= 1 and times_in(paused, best.candidate) == 1
+  prove every other in paused {
+    if other != best { other.candidate != best.candidate }
+  }
+
+  prove every other in paused {
+    count_better(results, best, goal) <= count_better(results, other, goal)
+  }
+}

@@ -24,6 +24,10 @@ pub spec fn Paused.is_best(self, trial: Trial) -> Bool {
   @trials.has(trial) and every other in @trials { not is_better(other, trial, @goal) }
 }
 
+pub spec fn Paused.is_only_best(self, trial: Trial) -> Bool {
+  @trials.has(trial) and every other in @trials { other == trial or is_better(trial, other, @goal) }
+}
+
 spec fn Paused.copies(self, trial: Trial) -> Int {
   number = band_of(trial, @goal)
   if number < @bands.size { @bands[number].trials().count_of(trial) } else { 0 }

@@ -33,10 +33,10 @@ pub type Scheduler {
 
   // The only way into a level above the first is by promotion from the one below.
   claim @started <= @candidate_count
-  tested claim every candidate: u32 {
+  claim every candidate: u32 {
     @levels[0].times_entered(candidate) == Int(candidate < @started)
   }
-  tested claim every i in 1..@levels.size {
+  claim every i in 1..@levels.size {
     every candidate: u32 {
       @levels[i].times_entered(candidate) == @levels[i - 1].times_promoted(candidate)
     }
@@ -115,9 +115,9 @@ pub fn Scheduler.new(plan: Plan) -> Scheduler {
 // level whose games don't all fit in the budget, so the trials in a level are always comparable.
 pub fn Scheduler.next_job(edit self) -> Job? {
   claim if result is some(job) { @has_assigned(job, old self) } else { @spent == old @spent }
-  tested claim if result is some(job) { @is_first_entry(job, old self) }
-  tested claim if result is some(job) { @carries_on(job, old self) }
-  tested claim if result is none { @has_same_trials(old self) }
+  claim if result is some(job) { @is_first_entry(job, old self) }
+  claim if result is some(job) { @carries_on(job, old self) }
+  claim if result is none { @has_same_trials(old self) }
   claim every plan: Plan {
     if (old self).follows(plan) { @follows(plan) }
   }
@@ -138,7 +138,7 @@ pub fn Scheduler.games_to_come(self) -> Int {
 
 pub fn Scheduler.record(edit self, job: Job, wins: u32) {
   require wins <= job.to - job.from
-  tested claim any entered: Trial {
+  claim any entered: Trial {
     entered.candidate == job.candidate
       and (old self).levels[job.level].is_playing(entered)
       and @levels[job.level].is_paused_with(job.candidate, entered.wins + wins)
@@ -155,9 +155,9 @@ pub fn Scheduler.record(edit self, job: Job, wins: u32) {
 fn Scheduler.promote_to(edit self, level: Size) -> Job? {
   require 1 <= level < @levels.size
   claim if result is some(job) { @has_assigned(job, old self) } else { @spent == old @spent }
-  tested claim if result is some(job) { @is_first_entry(job, old self) }
-  tested claim if result is some(job) { @carries_on(job, old self) }
-  tested claim if result is none { @has_same_trials(old self) }
+  claim if result is some(job) { @is_first_entry(job, old self) }
+  claim if result is some(job) { @carries_on(job, old self) }
+  claim if result is none { @has_same_trials(old self) }
 
   if not @can_afford(level) { return none }
   trial = try @levels[level - 1].promote(@spent)
@@ -168,9 +168,9 @@ fn Scheduler.promote_to(edit self, level: Size) -> Job? {
 
 fn Scheduler.start_candidate(edit self) -> Job? {
   claim if result is some(job) { @has_assigned(job, old self) } else { @spent == old @spent }
-  tested claim if result is some(job) { @is_first_entry(job, old self) }
-  tested claim if result is some(job) { @carries_on(job, old self) }
-  tested claim if result is none { @has_same_trials(old self) }
+  claim if result is some(job) { @is_first_entry(job, old self) }
+  claim if result is some(job) { @carries_on(job, old self) }
+  claim if result is none { @has_same_trials(old self) }
 
   if @started == @candidate_count or not @can_afford(0) { return none }
   candidate = @started
