@@ -42,6 +42,11 @@ pub type Scheduler {
     }
   }
 
+  // A candidate begins with no wins, and enters each later level with just those that it left the
+  // one below with.
+  claim every trial in @levels[0].entrants { trial.wins == 0 }
+  claim every i in 1..@levels.size { @levels[i].entrants == @levels[i - 1].promoted.trials() }
+
 // Whether `job` is the games of one level, and they've now been counted against the budget.
 spec fn Scheduler.has_assigned(self, job: Job, before: Scheduler) -> Bool {
   @levels.size == before.levels.size
@@ -78,11 +83,19 @@ spec fn Scheduler.has_same_trials(self, other: Scheduler) -> Bool {
     and every i, level in @levels { level.has_same_trials(other.levels[i]) }
 }
 
+spec fn Scheduler.has_same_results(self, other: Scheduler) -> Bool {
+  @levels.size == other.levels.size
+    and every i, level in @levels { level.results == other.levels[i].results }
+}
+
 spec fn Scheduler.follows(self, plan: Plan) -> Bool {
-  @budget == plan.budget and @levels.size == plan.level_games.size and every i, level in @levels {
-    level.goal == Goal { games: plan.level_games[i], target: plan.target }
-      and level.factor == plan.factor
-  }
+  @budget == plan.budget
+    and @candidate_count == plan.candidate_count
+    and @levels.size == plan.level_games.size
+    and every i, level in @levels {
+      level.goal == Goal { games: plan.level_games[i], target: plan.target }
+        and level.factor == plan.factor
+    }
 }
 
 // A candidate enters a level at most once, so with this, it's never given the same game twice.
@@ -97,7 +110,17 @@ pub fn Scheduler.new(plan: Plan) -> Scheduler {
   claim result.follows(plan) and result.spent == 0
 
   var levels = List<Level>(), from: u32 = 0
-  for games in plan.level_games {
+  for at, games in plan.level_games {
+    invariant levels.size == at and from == if at == 0 { 0 } else { plan.level_games[at - 1] }
+    invariant every i, level in levels {
+      level.entrants == []
+        and level.promoted.made == []
+        and level.games_spent() == 0
+        and level.from == (if i == 0 { 0 } else { plan.level_games[i - 1] })
+        and level.goal == Goal { games: plan.level_games[i], target: plan.target }
+        and level.factor == plan.factor
+    }
+
     levels.push(Level.new(from, Goal { games, target: plan.target }, plan.factor))
     from = games
   }
@@ -118,6 +141,7 @@ pub fn Scheduler.next_job(edit self) -> Job? {
   claim if result is some(job) { @is_first_entry(job, old self) }
   claim if result is some(job) { @carries_on(job, old self) }
   claim if result is none { @has_same_trials(old self) }
+  claim @has_same_results(old self)
   claim every plan: Plan {
     if (old self).follows(plan) { @follows(plan) }
   }
@@ -144,6 +168,14 @@ pub fn Scheduler.record(edit self, job: Job, wins: u32) {
       and @levels[job.level].is_paused_with(job.candidate, entered.wins + wins)
   }
 
+  // That's the only new result, and nobody is promoted or enters a level.
+  claim @levels.size == old @levels.size and every i, level in @levels {
+    level.entrants == (old @levels)[i].entrants
+      and level.promoted.made == (old @levels)[i].promoted.made
+      and (old @levels)[i].results.is_prefix_of(level.results)
+      and level.results.size == (old @levels)[i].results.size + Int(i == job.level)
+  }
+
   claim @spent == old @spent
   claim every plan: Plan {
     if (old self).follows(plan) { @follows(plan) }
@@ -158,6 +190,7 @@ fn Scheduler.promote_to(edit self, level: Size) -> Job? {
   claim if result is some(job) { @is_first_entry(job, old self) }
   claim if result is some(job) { @carries_on(job, old self) }
   claim if result is none { @has_same_trials(old self) }
+  claim @has_same_results(old self)
 
   if not @can_afford(level) { return none }
   trial = try @levels[level - 1].promote(@spent)
@@ -171,6 +204,7 @@ fn Scheduler.start_candidate(edit self) -> Job? {
   claim if result is some(job) { @is_first_entry(job, old self) }
   claim if result is some(job) { @carries_on(job, old self) }
   claim if result is none { @has_same_trials(old self) }
+  claim @has_same_results(old self)
 
   if @started == @candidate_count or not @can_afford(0) { return none }
   candidate = @started
