@@ -76,6 +76,10 @@ pub spec fn Level.may_promote(self, trial: Trial) -> Bool {
     and ranks_in_best_fraction(trial, @results, @goal, @factor)
 }
 
+pub spec fn Level.has_promotion(self) -> Bool {
+  any trial in @results { @may_promote(trial) }
+}
+
 spec fn was_earned(promotion: Promotion, results: [Trial], goal: Goal, factor: Int) -> Bool {
   promotion.results <= results.size
     and results[..promotion.results].has(promotion.trial)
@@ -85,7 +89,10 @@ spec fn was_earned(promotion: Promotion, results: [Trial], goal: Goal, factor: I
 // Looking for a promotion may unpack or reorder trials, so this is what stays the same if there's
 // none.
 pub spec fn Level.has_same_trials(self, other: Level) -> Bool {
-  @seats == other.seats
+  @goal == other.goal
+    and @factor == other.factor
+    and @from == other.from
+    and @seats == other.seats
     and @entrants == other.entrants
     and @results == other.results
     and @paused.trials == other.paused.trials
@@ -190,11 +197,22 @@ pub fn Level.promote(edit self, spent: Int) -> Trial? {
       == (old self).times_promoted(candidate) + Int(result?.candidate == candidate)
   }
 
+  claim (result is not none) == (old self).has_promotion()
+  claim if result is some(trial) {
+    every other in @results {
+      if other != trial and (old self).may_promote(other) { is_better(trial, other, @goal) }
+    }
+  }
+
   claim if result is none { @has_same_trials(old self) }
   claim @results == old @results
   claim @games_spent() == (old self).games_spent()
   claim every candidate: u32 {
     @times_entered(candidate) == (old self).times_entered(candidate)
+  }
+
+  prove every trial in @results {
+    if @may_promote(trial) { @paused.trials.has(trial) }
   }
 
   if @is_settled { return none }

@@ -76,6 +76,18 @@ spec fn Scheduler.carries_on(self, job: Job, before: Scheduler) -> Bool {
   }
 }
 
+// Whether the rules allow a job at this level now: its games fit in the budget, and there's a
+// candidate to play them.
+pub spec fn Scheduler.allows_job_at(self, level: Int) -> Bool {
+  0 <= level < @levels.size
+    and @spent + @levels[level].goal.games - @levels[level].from <= @budget
+    and if level == 0 { @started < @candidate_count } else { @levels[level - 1].has_promotion() }
+}
+
+pub spec fn Scheduler.allows_job(self) -> Bool {
+  any level in 0..@levels.size { @allows_job_at(level) }
+}
+
 spec fn Scheduler.has_same_trials(self, other: Scheduler) -> Bool {
   @spent == other.spent
     and @started == other.started
@@ -137,6 +149,11 @@ pub fn Scheduler.new(plan: Plan) -> Scheduler {
 // Promotes a candidate to the highest level that it can, or else starts a new one. It passes over a
 // level whose games don't all fit in the budget, so the trials in a level are always comparable.
 pub fn Scheduler.next_job(edit self) -> Job? {
+  claim (result is not none) == (old self).allows_job()
+  claim if result is some(job) {
+    every higher in job.level + 1..@levels.size { not (old self).allows_job_at(higher) }
+  }
+
   claim if result is some(job) { @has_assigned(job, old self) } else { @spent == old @spent }
   claim if result is some(job) { @is_first_entry(job, old self) }
   claim if result is some(job) { @carries_on(job, old self) }
@@ -147,6 +164,9 @@ pub fn Scheduler.next_job(edit self) -> Job? {
   }
 
   for level in reverse 1..@levels.size {
+    invariant @has_same_trials(old self)
+    invariant every higher in level..@levels.size { not (old self).allows_job_at(higher) }
+
     if @promote_to(level) is some(job) { return job }
   }
 
@@ -186,6 +206,7 @@ pub fn Scheduler.record(edit self, job: Job, wins: u32) {
 
 fn Scheduler.promote_to(edit self, level: Size) -> Job? {
   require 1 <= level < @levels.size
+  claim if (old self).allows_job_at(level) { result?.level == level } else { result is none }
   claim if result is some(job) { @has_assigned(job, old self) } else { @spent == old @spent }
   claim if result is some(job) { @is_first_entry(job, old self) }
   claim if result is some(job) { @carries_on(job, old self) }
@@ -200,6 +221,7 @@ fn Scheduler.promote_to(edit self, level: Size) -> Job? {
 }
 
 fn Scheduler.start_candidate(edit self) -> Job? {
+  claim if (old self).allows_job_at(0) { result?.level == 0 } else { result is none }
   claim if result is some(job) { @has_assigned(job, old self) } else { @spent == old @spent }
   claim if result is some(job) { @is_first_entry(job, old self) }
   claim if result is some(job) { @carries_on(job, old self) }
