@@ -14,8 +14,8 @@
 3. A promoted candidate carries on from the games that it has played. No game is counted twice,
    and none is skipped.
 4. Games played plus games assigned never exceed the budget.
-5. A free worker never waits for a slow one. It stops only when there's nothing left that it could
-   be given.
+5. A free worker never waits for a slow one while there's a job that it could be given. It stops
+   only when there's none, and no result is still to come that could allow one.
 6. Every candidate is inside the designer's ranges, and no setting is tried twice.
 
 ## Other rules

@@ -28,6 +28,7 @@ pub type Level {
   claim @result_count == @results.size
   claim is_permutation(@results, @paused.trials + @promoted.trials())
   claim @playing_count == @seats.count(seat => seat is not none)
+  claim @entrants.size == @playing_count + @result_count
 
   // A candidate is playing, paused or promoted, but never two of them, and never one of them twice.
   claim every candidate: u32 { @times_entered(candidate) <= 1 }
@@ -211,39 +212,41 @@ pub fn Level.promote(edit self, spent: Int) -> Trial? {
     @times_entered(candidate) == (old self).times_entered(candidate)
   }
 
-  prove every trial in @results {
-    if @may_promote(trial) { @paused.trials.has(trial) }
-  }
-
-  if @is_settled { return none }
-  trial = @find_promotion() else {
-    @is_settled = true
-    return none
-  }
-
+  trial = try @find_promotion()
+  proof unpromoted_results_are_paused(self)
   _ = @paused.pop()
   @promoted.push(Promotion { trial, results: u32(@result_count), spent })
   prove @promoted.trials() == (old self).promoted.trials() + [trial]
   trial
 }
 
-fn Level.find_promotion(edit self) -> Trial? {
+// Returns the trial that `promote` would, without promoting it.
+pub fn Level.find_promotion(edit self) -> Trial? {
   claim @has_same_trials(old self)
-  claim if result is some(trial) {
-    @may_promote(trial) and @paused.is_only_best(trial)
-  } else {
-    every trial in @paused.trials { not ranks_in_best_fraction(trial, @results, @goal, @factor) }
+  claim (result is not none) == @has_promotion()
+  claim if result is some(trial) { @may_promote(trial) and @paused.is_only_best(trial) }
+
+  proof unpromoted_results_are_paused(self)
+  if @is_settled { return none }
+  if @paused.peek() is some(best) {
+    proof best_decides(self, best)
+    if @promoted.has_place_for(best, @result_count / @factor) { return best }
   }
 
-  best = try @paused.peek()
-  proof best_decides(self, best)
-  if @promoted.has_place_for(best, @result_count / @factor) { best } else { none }
+  @is_settled = true
+  none
 }
 
 // The best `count` trials that have gone no further than this level, in no particular order.
 pub fn Level.best_paused(self, count: Int) -> List<Trial> { @paused.best(count) }
 
 pub fn Level.paused_trials(self) -> List<Trial> { @best_paused(Int.max_value()) }
+
+proof fn unpromoted_results_are_paused(level: Level) {
+  claim every trial in level.results {
+    if level.times_promoted(trial.candidate) == 0 { level.paused.trials.has(trial) }
+  }
+}
 
 // Any result that's better than the best paused trial has been promoted, and no other paused trial
 // ranks as high.

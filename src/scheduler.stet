@@ -88,8 +88,15 @@ pub spec fn Scheduler.allows_job(self) -> Bool {
   any level in 0..@levels.size { @allows_job_at(level) }
 }
 
+// Whether some job has been given out, and its result isn't in.
+pub spec fn Scheduler.has_job_out(self) -> Bool {
+  any level in @levels { level.results.size < level.entrants.size }
+}
+
 spec fn Scheduler.has_same_trials(self, other: Scheduler) -> Bool {
-  @spent == other.spent
+  @budget == other.budget
+    and @candidate_count == other.candidate_count
+    and @spent == other.spent
     and @started == other.started
     and @levels.size == other.levels.size
     and every i, level in @levels { level.has_same_trials(other.levels[i]) }
@@ -171,6 +178,30 @@ pub fn Scheduler.next_job(edit self) -> Job? {
   }
 
   @start_candidate()
+}
+
+// Whether `next_job` would return one.
+pub fn Scheduler.has_job(edit self) -> Bool {
+  claim result == @allows_job() and @has_same_trials(old self)
+
+  for level in 1..@levels.size {
+    invariant @has_same_trials(old self)
+    invariant every lower in 1..level { not @allows_job_at(lower) }
+
+    if @can_afford(level) and @levels[level - 1].find_promotion() is not none {
+      prove @allows_job_at(level)
+      return true
+    }
+  }
+
+  prove @allows_job_at(0) == (@started < @candidate_count and @can_afford(0))
+  @started < @candidate_count and @can_afford(0)
+}
+
+pub fn Scheduler.awaits_result(self) -> Bool {
+  claim result == @has_job_out()
+
+  @levels.any(level => level.games_assigned() > 0)
 }
 
 // The search will go on for at least about this many games, before the budget or the settings run

@@ -2,6 +2,7 @@
 // less time than passing its lock between cores, so a free worker takes a hand of several jobs, and
 // trades all of their results for its next hand.
 import cores
+import tasks
 import ./scheduler { Job, Scheduler }
 
 pub type WorkerCount = Int where 1 <= it <= 256, "has to be from 1 to 256"
@@ -11,14 +12,27 @@ const full_hand_games = 262_144
 
 port Jobs {
   // Records the wins of each job in the hand, and replaces the jobs with new ones, if there are
-  // any.
-  trade(edit hand: List<Job>, wins: [u32])
+  // any. Returns false if there are none yet, but a result that's still to come may allow some.
+  trade(edit hand: List<Job>, wins: [u32]) -> Bool
 }
 
-locked type Dispatcher { scheduler: Scheduler, workers: WorkerCount }
+locked type Dispatcher {
+  scheduler: Scheduler,
+  workers: WorkerCount,
+  wake: tasks.Notify,
+  has_sleeper: Bool = false,  // A worker has found no job, and hasn't been woken since.
+}
+  // Nobody is left asleep while there's a job to be had, or once the search is over.
+  claim if @has_sleeper { not @scheduler.allows_job() and @scheduler.has_job_out() }
 
 Dispatcher is Jobs {
-  fn trade(edit self, edit hand: List<Job>, wins: [u32]) {
+  fn trade(edit self, edit hand: List<Job>, wins: [u32]) -> Bool {
+    // A worker only goes without a job if there's none, and only stops if there never will be.
+    claim if hand.is_empty() { not @scheduler.allows_job() }
+    claim result == (not hand.is_empty() or not @scheduler.has_job_out())
+    claim if not result { @has_sleeper }
+    claim if old @has_sleeper and not @has_sleeper { wake_sleepers called }
+
     for i, job in hand { @scheduler.record(job, wins[i]) }
 
     hand.clear()
@@ -27,8 +41,20 @@ Dispatcher is Jobs {
       hand.push(job)
       if @scheduler.spent >= enough { break }
     }
+
+    if @has_sleeper and (@scheduler.has_job() or not @scheduler.awaits_result()) {
+      @has_sleeper = false
+      wake_sleepers(@wake)
+    }
+
+    must_sleep = hand.is_empty() and @scheduler.awaits_result()
+    if must_sleep { @has_sleeper = true }
+    not must_sleep
   }
 }
+
+// This is a function of its own so that a claim can name it.
+fn wake_sleepers(wake: tasks.Notify) { wake.wake_all() }
 
 // A hand gets no more jobs once it has this many games. All the hands together are a small part of
 // the search so far, so that promotions are decided on nearly every result, and a small part of
@@ -42,21 +68,22 @@ fn hand_games(scheduler: Scheduler, workers: WorkerCount) -> Int {
 // Returns the scheduler once it has no more jobs, and every result is in. `play` returns the number
 // of each job's games that were won.
 //
-// A worker that finds no job can stop for good. From then on, a result can bring at most one trial
-// into a best fraction, and the worker that hands it in is free to take that promotion.
+// A worker that finds no job sleeps until there's one, or every result is in. It can't stop sooner,
+// since a hand's results may allow more promotions than the worker that hands them in will take.
 pub fn run(
   take scheduler: Scheduler,
   count: WorkerCount,
   play: concurrent fn([Job]) -> List<u32>,
 ) -> Scheduler {
-  var dispatcher = Dispatcher { scheduler, workers: count }
+  wake = tasks.Notify.new()
+  var dispatcher = Dispatcher { scheduler, workers: count, wake }
   with Jobs = edit dispatcher {
     cores.each(count, _ => {
-      var hand = List<Job>()
-      Jobs.trade(edit hand, [])
-      while not hand.is_empty() {
+      var hand = List<Job>(), wins = List<u32>()
+      loop {
+        if not Jobs.trade(edit hand, wins) { _ = wake.wait_until(() => Jobs.trade(edit hand, [])) }
+        if hand.is_empty() { break }
         wins = play(hand)
-        Jobs.trade(edit hand, wins)
       }
     })
   }

@@ -1,9 +1,14 @@
 import sim
 import tasks
+import ./model { Model, without_seat }
 import ./scheduler { Plan }
 
+fn new_plan(budget: Int, candidate_count: u32) -> Plan {
+  Plan { target: 60, budget, factor: 2, level_games: [4, 8, 16], candidate_count }
+}
+
 fn new_scheduler(budget: Int, candidate_count: u32) -> Scheduler {
-  Scheduler.new(Plan { target: 60, budget, factor: 2, level_games: [4, 8, 16], candidate_count })
+  Scheduler.new(new_plan(budget, candidate_count))
 }
 
 // A stand-in for the skirmish, in which the games that are won can be told from their numbers.
@@ -50,6 +55,57 @@ test "the others finish the search while one worker straggles" {
   expect done.levels[2].result_count > 0
 }
 
+// When a worker began a hand, and when it had played it.
+data Shift { hand: List<Job>, from: Duration, to: Duration }
+
+port Rota {
+  begin(hand: [Job], now: Duration) -> Duration
+}
+
+// A hand takes about a minute, but the first of four or more jobs takes a day.
+locked type Shifts { all: List<Shift> = [] }
+
+Shifts is Rota {
+  fn begin(edit self, hand: [Job], now: Duration) -> Duration {
+    straggles = hand.size >= 4 and @all.all(shift => shift.hand.size < 4)
+    minutes = now.seconds() / 60 + if straggles { 24 * 60 } else { 1 }
+    to = 1m * minutes + 1ms * @all.size  // No two end at the same time.
+    @all.push(Shift { hand, from: now, to })
+    to - now
+  }
+}
+
+// If the settings run out first, the straggler's results allow several promotions at once, after
+// the others have run out of jobs.
+test "no worker is idle while there's a job for it, even if a straggler holds a hand" {
+  sim.set_max_delay(0ms)
+  workers = 3
+  plan = each(new_plan(4000, 1000), new_plan(1_000_000, 450))
+  start = Clock.monotonic()
+  var shifts = Shifts {}
+  with Rota = edit shifts {
+    _ = run(Scheduler.new(plan), workers, jobs => {
+      _ = tasks.sleep(Rota.begin(jobs, Clock.monotonic() - start))
+      play(jobs)
+    })
+  }
+
+  expect shifts.all.any(shift => shift.hand.size >= 4 and shift.to - shift.from > 23h)
+
+  var model = Model.new(plan)
+  for now in Set.of(shifts.all.flat_map(shift => [shift.from, shift.to])).keys().sorted() {
+    for job in shifts.all.filter(shift => shift.to == now).flat_map(shift => shift.hand) {
+      model.record(job, wins_in(job.candidate, job.from, job.to))
+    }
+
+    begun = shifts.all.filter(shift => shift.from == now).flat_map(shift => shift.hand)
+    expect Set.of(begun.map(job => without_seat(job)))
+      == Set.of(begun.filter_map(_ => model.next_job()))
+    busy = shifts.all.count(shift => shift.from <= now < shift.to)
+    expect busy == workers or model.allowed_job() is none
+  }
+}
+
 test "it ends when there are more workers than settings" {
   simulate(only: [], () => {
     done = run(new_scheduler(1000, 2), 4, play)
@@ -59,10 +115,11 @@ test "it ends when there are more workers than settings" {
 
 // The size of each hand that a worker gets, if the others never come for one.
 fn hand_sizes(take scheduler: Scheduler, workers: WorkerCount) -> List<Int> {
-  var dispatcher = Dispatcher { scheduler, workers }, hand = List<Job>(), sizes = List<Int>()
+  var dispatcher = Dispatcher { scheduler, workers, wake: tasks.Notify.new() }
+  var hand = List<Job>(), sizes = List<Int>()
   loop {
     wins = play(hand)
-    dispatcher.trade(edit hand, wins)
+    _ = dispatcher.trade(edit hand, wins)
     if hand.is_empty() { return sizes }
     sizes.push(hand.size)
   }
