@@ -67,9 +67,6 @@ fn hand_games(scheduler: Scheduler, workers: WorkerCount) -> Int {
 
 // Returns the scheduler once it has no more jobs, and every result is in. `play` returns the number
 // of each job's games that were won.
-//
-// A worker that finds no job sleeps until there's one, or every result is in. It can't stop sooner,
-// since a hand's results may allow more promotions than the worker that hands them in will take.
 pub fn run(
   take scheduler: Scheduler,
   count: WorkerCount,
@@ -77,16 +74,18 @@ pub fn run(
 ) -> Scheduler {
   wake = tasks.Notify.new()
   var dispatcher = Dispatcher { scheduler, workers: count, wake }
-  with Jobs = edit dispatcher {
-    cores.each(count, _ => {
-      var hand = List<Job>(), wins = List<u32>()
-      loop {
-        if not Jobs.trade(edit hand, wins) { _ = wake.wait_until(() => Jobs.trade(edit hand, [])) }
-        if hand.is_empty() { break }
-        wins = play(hand)
-      }
-    })
-  }
+  with Jobs = edit dispatcher { cores.each(count, _ => work(wake, play)) }
 
   dispatcher.scheduler
+}
+
+// A worker that finds no job sleeps until there's one, or every result is in. It can't stop sooner,
+// since a hand's results may allow more promotions than the worker that hands them in will take.
+fn work(wake: tasks.Notify, play: fn([Job]) -> List<u32>) {
+  var hand = List<Job>(), wins = List<u32>()
+  loop {
+    if not Jobs.trade(edit hand, wins) { _ = wake.wait_until(() => Jobs.trade(edit hand, [])) }
+    if hand.is_empty() { return }
+    wins = play(hand)
+  }
 }

@@ -43,6 +43,34 @@ test "racing workers lose no result, count no game twice and keep to the budget"
   })
 }
 
+// Compares each trade with the model's, while it still holds the lock.
+locked type Referee { dispatcher: Dispatcher, model: Model, largest_hand: Int = 0 }
+
+Referee is Jobs {
+  fn trade(edit self, edit hand: List<Job>, wins: [u32]) -> Bool {
+    for job in hand { @model.record(job, wins_in(job.candidate, job.from, job.to)) }
+    may_go_on = @dispatcher.trade(edit hand, wins)
+    for job in hand { expect @model.next_job() == without_seat(job) }
+    if hand.is_empty() { expect @model.allowed_job() is none }
+    @largest_hand = max(@largest_hand, hand.size)
+    may_go_on
+  }
+}
+
+test "racing workers are each given the jobs that the model gives at that moment" {
+  set_time_limit(120s)
+  plan = each(new_plan(1500, 1000), new_plan(1_000_000, 200))
+  simulate(only: [], () => {
+    wake = tasks.Notify.new()
+    dispatcher = Dispatcher { scheduler: Scheduler.new(plan), workers: 3, wake }
+    var referee = Referee { dispatcher, model: Model.new(plan) }
+    with Jobs = edit referee { cores.each(3, _ => work(wake, play)) }
+
+    expect referee.largest_hand > 1 and referee.model.allowed_job() is none
+    expect not referee.dispatcher.scheduler.awaits_result()
+  })
+}
+
 test "the others finish the search while one worker straggles" {
   sim.set_max_delay(0ms)
   start = Clock.monotonic()
