@@ -33,6 +33,16 @@ Dispatcher is Jobs {
     claim if not result { @has_sleeper }
     claim if old @has_sleeper and not @has_sleeper { wake_sleepers called }
 
+    // Each result is recorded once, for its own job.
+    claim Scheduler.record.calls.size == old hand.size
+    claim before Scheduler.record(_, job, won) {
+      (old hand).get(Scheduler.record.calls.size) == job
+        and wins.get(Scheduler.record.calls.size) == won
+    }
+
+    // The new hand has every job that the scheduler gave out, and no others.
+    claim hand == Scheduler.next_job.calls.filter_map(call => call.result else none)
+
     for i, job in hand { @scheduler.record(job, wins[i]) }
 
     hand.clear()
