@@ -29,6 +29,15 @@ fn main() -> u8 {
 }
 
 fn play(jobs: [Job], space: Space) -> List<u32> {
+  // Each job plays its own candidate's setting, for just its own games.
+  claim before skirmish.count_wins(runs, seed) {
+    seed == space.seed and runs.size == jobs.size and every i, job in jobs {
+      runs[i].setting == space.setting(job.candidate)
+        and runs[i].from == job.from
+        and runs[i].to == job.to
+    }
+  }
+
   runs = jobs.map(job => Run { setting: space.setting(job.candidate), from: job.from, to: job.to })
   skirmish.count_wins(runs, space.seed)
 }

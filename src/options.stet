@@ -40,6 +40,13 @@ pub fn Options.space(self) -> Space {
 }
 
 pub fn Options.plan(self) -> Plan {
+  claim if succeeds {
+    result.budget == @budget
+      and result.target == @target
+      and result.factor == @factor
+      and result.candidate_count == @space().setting_count()
+  }
+
   level_games = @level_games() else fail cli.invalid(
     "promote",
     "a trial can't be over 4,294,967,295 games, so lower --first-games, --factor or --levels",

@@ -1,9 +1,7 @@
 // The settings inside the designer's ranges, in a shuffled order. A candidate is just a position in
 // that order, so nothing has to store its setting, or remember which settings have been tried.
-import ./mix
+import ./shuffle
 import ./skirmish { Setting }
-
-const shuffle_rounds = 4
 
 // The whole numbers from `low` to `high`, including both.
 pub data Range { low: Int, high: Int } where low <= high
@@ -56,7 +54,22 @@ pub fn Space.setting(self, candidate: u32) -> Setting {
   claim @reinforcements.has(result.reinforcements)
   claim @timing.has(result.timing)
 
-  index = Int(shuffled(candidate, @setting_count(), @seed))
+  @setting_at(Int(shuffle.nth(candidate, @setting_count(), @seed)))
+}
+
+// No setting is tried twice.
+pub proof fn settings_differ(space: Space, a: u32, b: u32) {
+  require a < space.setting_count() and b < space.setting_count() and a != b
+  claim space.setting(a) != space.setting(b)
+
+  shuffle.never_repeats(a, b, space.setting_count(), space.seed)
+}
+
+// The settings before they're shuffled.
+inline fn Space.setting_at(self, index: Size) -> Setting {
+  proved require index < @setting_count()
+  claim @index_of(result) == index
+
   rest = index / @gold.count()
   prove rest < @reinforcements.count() * @timing.count()
   Setting {
@@ -66,24 +79,9 @@ pub fn Space.setting(self, candidate: u32) -> Setting {
   }
 }
 
-// Returns the number at this position in a shuffle of `0..count`.
-//
-// Each step of a round can be undone, so the rounds shuffle all numbers of `width` bits. Repeating
-// them until the number is below `count` shuffles just those, in under two passes on average.
-fn shuffled(position: u32, count: u32, seed: u64) -> u32 {
-  require position < count
-  claim result < count
-
-  width = (count - 1).bit_width()
-  mask = (u64(1) << width) - 1
-  var number = u64(position)
-  loop {
-    for round in 1..=shuffle_rounds {
-      key = mix.nth(seed, u64(round))
-      number = (number *% (key | 1) +% (key >> 32)) & mask
-      number ^= number >> (width / 2 + 1)
-    }
-
-    if number < count { return u32(number) }
-  }
+spec fn Space.index_of(self, setting: Setting) -> Int {
+  rest = (setting.timing - @timing.low) * @reinforcements.count()
+    + setting.reinforcements
+    - @reinforcements.low
+  rest * @gold.count() + setting.gold - @gold.low
 }

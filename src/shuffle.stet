@@ -1,0 +1,80 @@
+// A shuffle of `0..count` that's never stored, and can be read at any position.
+part proofs/shuffle
+
+import ./mix
+
+const rounds = 4
+
+// Returns the number at this position.
+//
+// Each step of a round can be undone, so the rounds shuffle all numbers of `width` bits. Repeating
+// them until the number is below `count` shuffles just those, in under two passes on average.
+pub fn nth(position: u32, count: u32, seed: u64) -> u32 {
+  require position < count
+  claim result < count
+  claim any passes: Passes { lands_on(result, position, passes.count, count, seed) }
+
+  width = (count - 1).bit_width()
+  var number = u64(position)
+  spec var passes = 0
+  loop {
+    invariant passes >= 0 and number == after_passes(position, passes, width, seed)
+    invariant every earlier in 1..passes + 1 {
+      after_passes(position, earlier, width, seed) >= count
+    }
+
+    number = pass(number, width, seed)
+    spec passes += 1
+    if number < count {
+      proof has_landed(u32(number), position, Passes { count: passes }, count, seed)
+      return u32(number)
+    }
+  }
+}
+
+// No number comes up twice.
+pub proof fn never_repeats(a: u32, b: u32, count: u32, seed: u64) {
+  require a < count and b < count and a != b
+  claim nth(a, count, seed) != nth(b, count, seed)
+
+  prove every m: Passes {
+    every n: Passes {
+      if lands_on(nth(a, count, seed), a, m.count, count, seed) {
+        not lands_on(nth(a, count, seed), b, n.count, count, seed)
+      }
+    }
+  } by {
+    if m.count <= n.count {
+      walks_merge(a, b, m.count, n.count, (count - 1).bit_width(), seed)
+    } else {
+      walks_merge(b, a, n.count, m.count, (count - 1).bit_width(), seed)
+    }
+  }
+}
+
+type Width = Int where 0 <= it <= 32
+
+inline fn pass(number: u64, width: Width, seed: u64) -> u64 {
+  claim result == after_rounds(number, rounds, width, seed)
+
+  var mixed = number
+  for done in 0..rounds {
+    invariant mixed == after_rounds(number, done, width, seed)
+
+    mixed = fold(scatter(mixed, mix.nth(seed, u64(done + 1)), width), width)
+  }
+
+  mixed
+}
+
+inline fn scatter(number: u64, key: u64, width: Width) -> u64 {
+  claim result < 1 << width
+
+  (number *% (key | 1) +% (key >> 32)) & ((u64(1) << width) - 1)
+}
+
+inline fn fold(number: u64, width: Width) -> u64 {
+  claim if number < 1 << width { result < 1 << width }
+
+  number ^ (number >> (width / 2 + 1))
+}
