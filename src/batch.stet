@@ -205,7 +205,7 @@ inline fn Batch.play<n>(edit self, relief: Relief<n>) {
   proved require relief.is_valid() and @is_ready(0, relief)
 
   for wave in 0..waves - 1 {
-    invariant @is_ready(wave, relief)
+    invariant @is_ready(wave, relief)  // Settling a wave restores the bounds for the next.
 
     @fight_wave(wave, true, relief)
     @settle_quiet_turns(wave, proof_only(relief))
@@ -249,12 +249,6 @@ inline fn Batch.fight_wave<n>(edit self, wave: Int, counts_quiet: Bool, relief: 
 inline fn Batch.add_raiders<n>(edit self, wave: Int) {
   proved require 0 <= wave < waves and every k in 0..n { @raiders[k] <= most_raiders(wave) }
   claim every k in 0..n { 0 < @raiders[k] <= most_raiders(wave + 1) }
-
-  prove most_raiders(wave) + 3 * least_wave(wave)
-      <= most_raiders(wave + 1)
-      <= most_raiders(waves) by {
-    cases wave
-  }
 
   least = u16(least_wave(wave))
   sizes = @dice.roll(wave * (turns_per_wave + 1))

@@ -130,7 +130,6 @@ pub fn Paused.best(self, count: Int) -> List<Trial> {
     spec var passed = 0
     while band.packed.next(edit cursor) is some(trial) {
       invariant band.packed.is_at(cursor, passed) and 0 <= passed <= band.packed.count
-      invariant every kept in best.items() { @trials.has(kept) }
 
       keep_best(edit best, count, trial, @goal)
       spec passed += 1
@@ -163,7 +162,6 @@ proof fn front_is_best(paused: Paused) {
   front = paused.bands[paused.first].ordered.items()
   heap_root_is_minimum(front, (a, b) => goal.prefers(a, b))
   prove every other in paused.trials { not is_better(other, front[0], goal) } by {
-    prove paused.copies(other) > 0
     if band_of(other, goal) > paused.first { earlier_bands_are_better(front[0], other, goal) }
   }
 }

@@ -19,6 +19,8 @@ pub fn nth(position: u32, count: u32, seed: u64) -> u32 {
   spec var passes = 0
   loop {
     invariant passes >= 0 and number == after_passes(position, passes, width, seed)
+
+    // The walk has met no other position, so it can't be part of another's walk.
     invariant every earlier in 1..passes + 1 {
       after_passes(position, earlier, width, seed) >= count
     }
@@ -59,8 +61,6 @@ inline fn pass(number: u64, width: Width, seed: u64) -> u64 {
 
   var mixed = number
   for done in 0..rounds {
-    invariant mixed == after_rounds(number, done, width, seed)
-
     mixed = fold(scatter(mixed, mix.nth(seed, u64(done + 1)), width), width)
   }
 

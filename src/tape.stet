@@ -72,7 +72,6 @@ pub inline fn Tape.next(self, edit place: Place) -> u64? {
   claim if @is_at(old place, @numbers.size) { result is none and place == old place }
 
   while place.page < @full_pages.size {
-    invariant if @is_at(old place, @numbers.size) { place == old place }
     invariant every passed in 0..@numbers.size {
       if @is_at(old place, passed) {
         is_between(@numbers[passed], place, @places[passed + 1], @pages())

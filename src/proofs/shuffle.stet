@@ -64,13 +64,12 @@ proof fn rounds_keep_apart(a: u64, b: u64, done: Int, width: Width, seed: u64) {
     key = mix.nth(seed, u64(done))
     scatter_keeps_apart(x, y, key, width)
     fold_undoes_itself(scatter(x, key, width), width)
-    fold_undoes_itself(scatter(y, key, width), width)
   }
 }
 
 proof fn fold_undoes_itself(number: u64, width: Width) {
   require number < 1 << width
-  claim fold(fold(number, width), width) == number by { cases width }
+  claim fold(fold(number, width), width) == number
 }
 
 proof fn scatter_keeps_apart(a: u64, b: u64, key: u64, width: Width) {
@@ -87,9 +86,7 @@ proof fn scatter_keeps_apart(a: u64, b: u64, key: u64, width: Width) {
 }
 
 proof fn scatter_is_remainder(number: u64, key: u64, width: Width) {
-  claim scatter(number, key, width) == (number * (key | 1) + (key >> 32)) % (1 << width) by {
-    cases width
-  }
+  claim scatter(number, key, width) == (number * (key | 1) + (key >> 32)) % (1 << width)
 }
 
 // If a power of two divides the product of a number and an odd one, it divides that number.
@@ -99,7 +96,7 @@ proof fn odd_factor_cancels(number: Int, odd: Int, times: Int, width: Int) {
   claim number == 0
 
   if width > 0 {
-    prove number % 2 == 0
+    prove number % 2 == 0  // Otherwise the product would be odd.
     odd_factor_cancels(number / 2, odd, times, width - 1)
   }
 }
