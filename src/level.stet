@@ -212,19 +212,27 @@ pub fn Level.promote(edit self, spent: Int) -> Trial? {
     @times_entered(candidate) == (old self).times_entered(candidate)
   }
 
+  if @is_settled { none } else { @promote_best(spent) }
+}
+
+// Most calls of `promote` find the level settled. With `find_promotion`, `peek` and `unpack`
+// inlined here, this stays one call and doesn't crowd the loop that deals a hand.
+fn Level.promote_best(edit self, spent: Int) -> Trial? {
   trial = try @find_promotion()
   proof unpromoted_results_are_paused(self)
-  _ = @paused.pop()
+  @paused.remove(trial)
   @promoted.push(Promotion { trial, results: u32(@result_count), spent })
   prove @promoted.trials() == (old self).promoted.trials() + [trial]
   trial
 }
 
 // Returns the trial that `promote` would, without promoting it.
-pub fn Level.find_promotion(edit self) -> Trial? {
+pub inline fn Level.find_promotion(edit self) -> Trial? {
   claim @has_same_trials(old self)
   claim (result is not none) == @has_promotion()
-  claim if result is some(trial) { @may_promote(trial) and @paused.is_only_best(trial) }
+  claim if result is some(trial) {
+    @may_promote(trial) and @paused.is_only_best(trial) and @paused.is_in_front(trial)
+  }
 
   proof unpromoted_results_are_paused(self)
   if @is_settled { return none }

@@ -28,6 +28,10 @@ pub spec fn Paused.is_only_best(self, trial: Trial) -> Bool {
   @trials.has(trial) and every other in @trials { other == trial or is_better(trial, other, @goal) }
 }
 
+pub spec fn Paused.is_in_front(self, trial: Trial) -> Bool {
+  @first < @bands.size and @bands[@first].ordered.items().first() == trial
+}
+
 spec fn Paused.copies(self, trial: Trial) -> Int {
   number = band_of(trial, @goal)
   if number < @bands.size { @bands[number].trials().count_of(trial) } else { 0 }
@@ -66,12 +70,10 @@ pub fn Paused.push(edit self, trial: Trial) {
 }
 
 // Returns the best trial. It may have to unpack a band to find it.
-pub fn Paused.peek(edit self) -> Trial? {
+pub inline fn Paused.peek(edit self) -> Trial? {
   claim @trials == old @trials
   claim if result is some(best) { @is_best(best) } else { @trials == [] }
-  claim if result is some(best) {
-    @first < @bands.size and @bands[@first].ordered.items().first() == best
-  }
+  claim if result is some(best) { @is_in_front(best) }
 
   while @first < @bands.size and @bands[@first].is_empty() { @first += 1 }
   if @first == @bands.size { return none }
@@ -82,22 +84,17 @@ pub fn Paused.peek(edit self) -> Trial? {
   @bands[@first].ordered.peek()
 }
 
-// Removes and returns the best trial.
-pub fn Paused.pop(edit self) -> Trial? {
-  claim if result is some(best) {
-    (old self).is_best(best) and is_permutation(@trials + [best], old @trials)
-  } else {
-    old @trials == [] and @trials == []
-  }
+// Removes the trial that `peek` has just returned.
+pub fn Paused.remove(edit self, best: Trial) {
+  proved require @is_in_front(best)
+  claim is_permutation(@trials + [best], old @trials)
 
-  best = try @peek()
   goal = @goal
   @bands[@first].ordered.pop((a, b) => goal.prefers(a, b))
   @trials = proof_only(@trials.without(@trials.find(best) else 0))
-  best
 }
 
-fn Band.unpack(edit self, number: Size, goal: Goal) {
+inline fn Band.unpack(edit self, number: Size, goal: Goal) {
   proved require @is_valid(number, goal)
   claim @is_valid(number, goal) and @packed.count == 0
   claim is_permutation(@trials(), (old self).trials())

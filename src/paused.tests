@@ -13,8 +13,8 @@ test "it agrees with a sorted list" (steps: List<Step>) {
         sorted.sort_by(each => ((Int(each.wins) - 60).abs(), each.candidate))
       }
       :pop => {
-        expect paused.pop() == sorted.first()
-        if not sorted.is_empty() { _ = sorted.remove(0) }
+        expect paused.peek() == sorted.first()
+        if not sorted.is_empty() { paused.remove(sorted.remove(0)) }
       }
       :peek => { expect paused.peek() == sorted.first() }
     }
