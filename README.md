@@ -57,31 +57,44 @@ With only AVX2, the games take over three times as long.
   results tie, as with `--first-games 1`, that can be most of them.
 
 ## What's proved
-These hold for the scheduler, in whatever order results come in:
-- Games played plus games assigned never exceed the budget.
-- Each job is exactly one level's games, and each level's games begin where those of the level below
-  end.
+The spec's three rules are proved of the scheduler that the command runs, with its packed trials, in
+whatever order results come in, singly or in hands:
+- **A candidate is promoted only while it ranks in its level's best fraction, and only once from
+  that level.** It's ranked against all the results that have been handed in. The better of two is
+  the nearer to the target, which the claims define without the code's own comparison.
+- **A promotion carries on from the games already played, and never counts one twice.** A candidate
+  enters each level at most once, with just the wins that it left the level below with, and its new
+  wins are added to those. Each job is exactly one level's games, which begin where those of the
+  level below end. No trial has more wins than games.
+- **Games played plus games assigned never exceed the budget.** The counts in that sum are those of
+  the real results and the jobs that are out.
 
-It's also proved that every candidate's setting is inside your ranges.
+These are proved too:
+- Whenever the rules allow a job, the scheduler gives one, at the highest level that it can. A level
+  promotes its best candidate first.
+- When a worker trades its hand, each result is recorded once, for its own job, and it gets every job
+  that the scheduler gave out. It goes without only if there's none, and is told to stop only if no
+  result is still to come. Sleeping workers are sent a wake-up as soon as a job is left over, or the
+  last result is in.
+- A level's promotions are read back just as they were made.
+- Every candidate's setting is inside your ranges, and no two candidates have the same one. The
+  skirmish is asked for each job's own setting and games.
+- None of the skirmish's 16-bit sums wraps, apart from the dice, which are meant to.
+
+The proofs are about calls that return. They don't show that the program never panics, or that it
+ends. They take Stet's lock, heaps and varints on trust, and they believe the wins that a worker
+reports.
 
 ## What's only tested
-These two are written as `tested claim`s, which are checked on the tests' calls. They aren't proved,
-because nothing yet proves that packed trials come back as they went in, or are ranked correctly.
-- A candidate is promoted only while it ranks in its level's best fraction, and only once from that
-  level.
-- A promoted candidate keeps its wins, and new ones are added to them. It enters each level at most
-  once, so it's never given the same game twice.
+- The workers' own loop: that each plays the hand that it's given, wakes when it's told to, and
+  isn't held up by a straggler, even one that holds a hand. Simulated races are compared with a slow
+  model, and a script checks the promotions that real threads make.
+- That the skirmish plays the games that it's asked for, by the rules. It's compared with a plain
+  version, and pausing a trial doesn't change its wins.
+- Reading the options, working out each level's games from them, and passing them to the search.
+- Picking the shortlist, putting the levels' promotions in one order, and printing the report.
 
-The rest have ordinary tests:
-- The scheduler gives out every job that the rules allow, in the right order, so no worker stops
-  while there's work for it. It's compared with a slow model.
-- Workers play just the games that they're given, lose no result and don't wait for a straggler.
-  That's tried in simulated races and on real threads.
-- The skirmish and the history's table each agree with a plain version, and pausing a trial doesn't
-  change its wins.
-- No setting is tried twice.
-- Which of two results is the better, reading the options, picking the shortlist and printing the
-  report.
-
-At run time, it checks that each result is for a candidate that's playing, and has no more wins than
-games.
+## What's checked at run time
+A search panics if a result is for a candidate that isn't playing, as a second result for one job
+would be, or has more wins than games. It also checks that each trial fits the band that it's packed
+into.
