@@ -83,6 +83,14 @@ test "it says when there are too few settings to use the budget" with scenarios 
   })
 }
 
+test "it doesn't suggest a larger budget once every setting has been tried" with scenarios {
+  with_tool(() => {
+    output = run_command("{small_search} --gold 0..9 --reinforcements 0 --timing 1").stdout
+    expect output.starts_with("Tried 10 of 10 settings, and played 256 of 2,000 games.")
+    expect output.contains("too hard. Try other ranges.\n")
+  })
+}
+
 table Mistake    | arguments: Str                 | message: Str {
   backward_range | "--gold 5..1"                  | "--gold has to be a whole number, or LOW..HIGH with the lower number first"
   too_much_gold  | "--gold 0..10001"              | "--gold: has to be within 0..10000"
