@@ -34,7 +34,7 @@
   is the 95% margin of error for a bot that wins half of its games. That margin makes no allowance
   for the candidate's having been picked from many.
 - The report says so if no listed setting has the target within its margin, or if the settings ran
-  out with over half of the budget left.
+  out with over half of the budget left. It suggests a larger budget only if some weren't tried.
 - A game's dice depend only on the seed, the setting and the game's number. With one worker, the
   whole report repeats exactly. With more, promotions depend on which results come in first.
 - Gold is within 0..10000, reinforcements within 0..500 and timing within 1..60. There are at most

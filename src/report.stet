@@ -44,15 +44,22 @@ fn win_rate(entry: Entry) -> Text {
 pub fn advice(search: Scheduler, entries: [Entry]) -> Text {
   require entries.size > 0
 
+  has_tried_all = search.started == search.candidate_count
   var text = ""
   if not entries.any(entry => entry.is_on_target()) {
     best = entries[0]
     verdict = if best.percent_won() > F64(best.goal.target) { "easy" } else { "hard" }
     text.add("\nNone of these is on target, and the first is too {verdict}. ")
-    text.add("Try other ranges, or a larger --budget.\n")
+    text.add(
+      if has_tried_all {
+        "Try other ranges.\n"
+      } else {
+        "Try other ranges, or a larger --budget.\n"
+      }
+    )
   }
 
-  if search.started == search.candidate_count and search.spent < search.budget / 2 {
+  if has_tried_all and search.spent < search.budget / 2 {
     text.add("\nThe settings ran out long before the budget. ")
     text.add("For narrower margins, raise --first-games.\n")
   }
