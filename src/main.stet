@@ -38,6 +38,9 @@ fn play(jobs: [Job], space: Space) -> List<u32> {
     }
   }
 
+  // It reports just the wins that the skirmish counted.
+  claim skirmish.count_wins returned result
+
   runs = jobs.map(job => Run { setting: space.setting(job.candidate), from: job.from, to: job.to })
   skirmish.count_wins(runs, space.seed)
 }
