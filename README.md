@@ -74,8 +74,8 @@ These are proved too:
   promotes its best candidate first.
 - When a worker trades its hand, each result is recorded once, for its own job, and it gets every job
   that the scheduler gave out. It goes without only if there's none, and is told to stop only if no
-  result is still to come. Sleeping workers are sent a wake-up as soon as a job is left over, or the
-  last result is in.
+  result is still to come. If a worker is asleep, a wake-up is sent as soon as a job is left over,
+  or the last result is in. That it reaches every sleeper is only tested.
 - A level's promotions are read back just as they were made.
 - Every candidate's setting is inside your ranges, and no two candidates have the same one. The
   skirmish is asked for each job's own setting and games.

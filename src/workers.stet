@@ -31,7 +31,7 @@ Dispatcher is Jobs {
     claim if hand.is_empty() { not @scheduler.allows_job() }
     claim result == (not hand.is_empty() or not @scheduler.has_job_out())
     claim if not result { @has_sleeper }
-    claim if old @has_sleeper and not @has_sleeper { wake_sleepers called }
+    claim if old @has_sleeper and not @has_sleeper { wake_sleepers(@wake) called }
 
     // Each result is recorded once, for its own job.
     claim Scheduler.record.calls.size == old hand.size
@@ -64,7 +64,11 @@ Dispatcher is Jobs {
 }
 
 // This is a function of its own so that a claim can name it.
-fn wake_sleepers(wake: tasks.Notify) { wake.wake_all() }
+fn wake_sleepers(wake: tasks.Notify) {
+  claim tasks.Tasks.wake called
+
+  wake.wake_all()
+}
 
 // A hand gets no more jobs once it has this many games. All the hands together are a small part of
 // the search so far, so that promotions are decided on nearly every result, and a small part of
