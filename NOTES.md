@@ -39,4 +39,5 @@
   whole report repeats exactly. With more, promotions depend on which results come in first.
 - Gold is within 0..10000, reinforcements within 0..500 and timing within 1..60. There are at most
   256 workers, a trial has at most 4,294,967,295 games, and the budget has to cover one first trial.
-- A bad command line exits with status 2, and output that can't be written with status 1.
+- A bad command line exits with status 2, and a report that can't be written with status 1. A closed
+  pipe, as after `| head`, ends it quietly with 141.

@@ -18,3 +18,16 @@ status=0
 test "$status" -eq 2
 test ! -s out
 grep -q -e '--gold has to be' errors
+
+# A report that's cut short is never passed off as whole, even if it's the history that doesn't fit.
+# This one has over 200 KB, and the limit is in blocks of 512 bytes.
+for blocks in 1 100; do
+  status=0
+  (
+    trap '' XFSZ
+    ulimit -f "$blocks"
+    "$PROGRAM" --budget 500000 --first-games 16 --history all > out 2> errors
+  ) || status=$?
+  test "$status" -eq 1
+  grep -q 'the output is incomplete' errors
+done
