@@ -7,6 +7,17 @@
   the turn on which they arrive.
 - May a free worker take several short trials at once? Here it does, if there are other workers,
   since a short trial takes less time than a turn at the lock. It's free again when all are played.
+- Should the margin allow for a setting's having been picked from many? Here it doesn't. That hardly
+  matters with the default trials, but if even the last level is short, luck fills the shortlist and
+  there's no warning. `--gold 0..500 --reinforcements 0..30 --first-games 16 --levels 1` lists
+  62.5% ± 24.5 for a setting that really wins 28%, in ranges whose best wins 36%. The listed
+  settings could play fresh games instead, paid for from the budget.
+- Does "keeping all cores busy" mean sharing one trial between cores? Here a trial has one worker,
+  so with few settings and long trials, cores are idle while the last are played.
+  `--gold 700 --reinforcements 40 --first-games 1000000 --budget 2000000000` uses about two of four.
+- Should `--workers` be limited to the number of cores? Here you get as many as you ask for. On four
+  cores, 256 of them spend their time at the lock if trials are short. That takes five times as long
+  as four workers with `--first-games 100`, and over ten times with `--first-games 1`.
 
 ## Rules that must always hold
 1. A candidate is promoted only while it ranks in its level's best fraction.
@@ -31,8 +42,7 @@
 - A trial whose games don't all fit in the budget isn't begun, so a little may be left unspent. The
   search also ends when every setting has been tried and nobody can be promoted.
 - The shortlist draws on all levels. It's ordered by distance from the target plus the margin, which
-  is the 95% margin of error for a bot that wins half of its games. That margin makes no allowance
-  for the candidate's having been picked from many.
+  is the 95% margin of error for a bot that wins half of its games.
 - The report says so if no listed setting has the target within its margin, or if the settings ran
   out with over half of the budget left. It suggests a larger budget only if some weren't tried.
 - A game's dice depend only on the seed, the setting and the game's number. With one worker, the

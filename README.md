@@ -37,6 +37,9 @@ games spent  candidate  gold  reinforcements  timing  level  games  win rate  in
 The last line says that after 3,439,616 games, #1301 went up to level 3, being among the best 82 of
 the 330 results at level 2. Leave out `--workers` to use every core. `--help` lists all the options.
 
+Keep the last level's trials long, as they are by default. If thousands of settings each play only a
+few dozen games, some land on the target by luck, and their margins don't show it.
+
 ## Speed
 On four cores with AVX-512:
 
@@ -47,7 +50,8 @@ On four cores with AVX-512:
 | `--budget 1000000000 --first-games 100 --factor 3 --levels 8 --history all` | 1.7 million | 1.0 s | 12 MB |
 | `--budget 15000000000` | 3.6 million | 13 s | 17 MB |
 
-With only AVX2, the games take over three times as long.
+With only AVX2, the games take about three times as long. Far more workers than cores can make a
+search of short trials many times slower.
 
 - The skirmish plays 96 games at once (src/batch.stet).
 - Workers share one lock, so when trials are short, a free worker takes up to about a millisecond of
@@ -78,7 +82,7 @@ These are proved too:
   or the last result is in. That it reaches every sleeper is only tested.
 - A level's promotions are read back just as they were made.
 - Every candidate's setting is inside your ranges, and no two candidates have the same one. The
-  skirmish is asked for each job's own setting and games.
+  skirmish is asked for each job's own setting and games, and its answer is passed on unchanged.
 - None of the skirmish's 16-bit sums wraps, apart from the dice, which are meant to.
 
 The proofs are about calls that return. They don't show that the program never panics, or that it
