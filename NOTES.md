@@ -1,33 +1,19 @@
 # Notes
 
 ## Open questions
-- Is "the promotion history" every promotion? An ordinary run makes thousands, so the default is
-  the promotions of the shortlisted candidates, and `--history all` prints every one.
-- Whose are the reinforcements, and what is "timing"? Here they join the bot's side, and timing is
-  the turn on which they arrive.
-- May a free worker take several short trials at once? Here it does, if there are other workers,
-  since a short trial takes less time than a turn at the lock. It's free again when all are played.
-- Should the margin allow for a setting's having been picked from many? Here it doesn't. That hardly
-  matters with the default trials, but if even the last level is short, luck fills the shortlist and
-  there's no warning. `--gold 0..500 --reinforcements 0..30 --first-games 16 --levels 1` lists
-  62.5% ± 24.5 for a setting that really wins 28%, in ranges whose best wins 36%. The listed
-  settings could play fresh games instead, paid for from the budget.
-- Does "keeping all cores busy" mean sharing one trial between cores? Here a trial has one worker,
-  so with few settings and long trials, cores are idle while the last are played.
-  `--gold 700 --reinforcements 40 --first-games 1000000 --budget 2000000000` uses about two of four.
-- Should `--workers` be limited to the number of cores? Here you get as many as you ask for. On four
-  cores, 256 of them spend their time at the lock if trials are short. That takes five times as long
-  as four workers with `--first-games 100`, and over ten times with `--first-games 1`.
+None.
 
 ## Rules that must always hold
 1. A candidate is promoted only while it ranks in its level's best fraction.
 2. No candidate is promoted twice from the same level.
 3. A promoted candidate carries on from the games that it has played. No game is counted twice,
-   and none is skipped.
-4. Games played plus games assigned never exceed the budget.
+   in the search or in a check, and none is skipped.
+4. Games played plus games assigned, by the search and the checks together, never exceed the budget.
 5. A free worker never waits for a slow one while there's a job that it could be given. It stops
    only when there's none, and no result is still to come that could allow one.
-6. Every candidate is inside the designer's ranges, and no setting is tried twice.
+6. Every candidate is inside the designer's ranges and on their steps, and no setting is tried twice.
+7. A setting is called confirmed only if its whole margin lies within `--within` of the target, on
+   games that had no part in choosing it for a check.
 
 ## Other rules
 - A result is better the nearer its win rate is to the target, from either side. A tie goes to the
@@ -41,13 +27,41 @@
   over. It takes fewer near either end of a search, down to one. A lone worker always takes one.
 - A trial whose games don't all fit in the budget isn't begun, so a little may be left unspent. The
   search also ends when every setting has been tried and nobody can be promoted.
+- A trial or a check has one worker, so cores may be idle while the last long ones are played. You
+  get as many workers as you ask for, even if there are fewer cores.
 - The shortlist draws on all levels. It's ordered by distance from the target plus the margin, which
-  is the 95% margin of error for a bot that wins half of its games.
-- The report says so if no listed setting has the target within its margin, or if the settings ran
-  out with over half of the budget left. It suggests a larger budget only if some weren't tried.
+  is the 95% margin of error for a bot that wins half of its games. That doesn't allow for a
+  setting's having been picked from many, and the report gives no warning of it.
+- Without `--within`, the report says so if no listed setting has the target within its margin, or
+  if the settings ran out with over half of the budget left. It suggests a larger budget only if
+  some weren't tried.
 - A game's dice depend only on the seed, the setting and the game's number. With one worker, the
   whole report repeats exactly. With more, promotions depend on which results come in first.
 - Gold is within 0..10000, reinforcements within 0..500 and timing within 1..60. There are at most
   256 workers, a trial has at most 4,294,967,295 games, and the budget has to cover one first trial.
-- A bad command line exits with status 2, and a report that can't be written with status 1. A closed
-  pipe, as after `| head`, ends it quietly with 141.
+- `LOW..HIGH/STEP` is LOW, LOW + STEP and so on, never past HIGH. STEP is a whole number from 1, and
+  can't follow a lone number. HIGH has to be within the limits even if no step lands on it. Settings
+  are counted and drawn as from plain ranges with as many values, the nth standing for the nth.
+- A bad command line exits with status 2, even if its message can't be written to standard error.
+  Any output that can't be written, the help included, exits with status 1, which outranks 3. A
+  closed pipe, as after `| head`, ends it quietly with 141.
+
+### With `--within POINTS`
+- POINTS is from 0.1 to 50, with one decimal at most. Comparisons with it are exact. A check has the
+  fewest games whose margin is at most a quarter of POINTS.
+- The search runs as it would with a smaller budget. Held back are two checks for each place on the
+  shortlist, or half of the budget, rounded down, if that's less.
+- Then all tried settings are taken in the shortlist's order. One is passed over if its distance
+  minus its margin exceeds POINTS. Each other one plays a check, of the games that follow its last,
+  and is confirmed if distance plus margin on those alone is at most POINTS. That's no promotion.
+- Checking ends when the shortlist is full, no setting is left, or a check that's due doesn't fit in
+  what's left of the whole budget.
+- Workers play just the checks that one worker would, so no more at once than there are places
+  still open. Each takes one check at a time.
+- The report's first line counts the checks' games, and the Levels table doesn't. The shortlist has
+  only confirmed settings, nearest first, with the check's games and wins and the search's level.
+  If there are none, it's the search's own, and the exit status is 3. The default history follows
+  whichever is shown. In place of advice, one line counts the checks, and says why they ended if
+  the shortlist isn't full.
+- The budget has to cover two checks, and two first trials. The last level's games and a check's
+  together can't be over 4,294,967,295.
