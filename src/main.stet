@@ -14,19 +14,30 @@ import ./space { Space }
 import ./workers
 
 fn main() -> u8 {
-  options = cli.read<Options>("promote") catch e { return cli.report(e) }
+  options = cli.read<Options>("promote", prints_help: false) catch e {
+    return if e.reason is :help { print_help(e.help) } else { cli.report(e) }
+  }
+
   plan = options.plan() catch e { return cli.report(e) }
   space = options.space()
 
   search =
     workers.run(Scheduler.new(plan), options.workers else cores.count(), jobs => play(jobs, space))
 
-  print_outcome(search, options) catch e {
-    return io.report(1, "promote: the output is incomplete: {e}")
+  print_outcome(search, options) catch e { return report_lost_output(e) }
+  0
+}
+
+// Left to print the help itself, cli would exit with 101 if it couldn't be written.
+fn print_help(lines: [LogLine]) -> u8 {
+  io.with_stdout(add => for line in lines { add("{line}\n") }) catch e {
+    return report_lost_output(e)
   }
 
   0
 }
+
+fn report_lost_output(e: io.Error) -> u8 { io.report(1, "promote: the output is incomplete: {e}") }
 
 fn play(jobs: [Job], space: Space) -> List<u32> {
   // Each job plays its own candidate's setting, for just its own games.

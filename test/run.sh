@@ -31,3 +31,13 @@ for blocks in 1 100; do
   test "$status" -eq 1
   grep -q 'the output is incomplete' errors
 done
+
+# Nor is the help, when the disk is full.
+"$PROGRAM" --help > out
+grep -q '^usage: promote' out
+for option in --help -h; do
+  status=0
+  "$PROGRAM" "$option" > /dev/full 2> errors || status=$?
+  test "$status" -eq 1
+  grep -q 'the output is incomplete' errors
+done
