@@ -4,6 +4,8 @@ import ./skirmish { Setting }
 
 const small_search = "--budget 2000 --first-games 16 --levels 3 --shortlist 3"
 const small_report: [u8] = embed "golden/small.txt"
+const steps_report: [u8] = embed "golden/steps.txt"
+const bad_range = "has to be a whole number, or LOW..HIGH with the lower number first, or LOW..HIGH/STEP with a whole STEP from 1"
 
 fn with_tool(scene: fn()) { scenarios.run(main, autostart: false, scene) }
 
@@ -20,6 +22,14 @@ test "one worker gives the same report every time" with scenarios {
   with_tool(() => {
     expect run_command("{small_search} --workers 1")
       == CommandResult { stdout: small_report.utf8_lossy() }
+  })
+}
+
+test "ranges with steps give round numbers" with scenarios {
+  with_tool(() => {
+    ranges = "--gold 600..990/100 --reinforcements 30..50/10 --timing 20..25/9"
+    expect run_command("{ranges} --levels 3 --shortlist 3 --history all --workers 1")
+      == CommandResult { stdout: steps_report.utf8_lossy() }
   })
 }
 
@@ -92,7 +102,9 @@ test "it doesn't suggest a larger budget once every setting has been tried" with
 }
 
 table Mistake    | arguments: Str                 | message: Str {
-  backward_range | "--gold 5..1"                  | "--gold has to be a whole number, or LOW..HIGH with the lower number first"
+  backward_range | "--gold 5..1"                  | "--gold {bad_range}"
+  no_step        | "--gold 500..1000/0"           | "--gold {bad_range}"
+  lone_step      | "--timing 20/5"                | "--timing {bad_range}"
   too_much_gold  | "--gold 0..10001"              | "--gold: has to be within 0..10000"
   negative_army  | "--reinforcements -1..3"       | "--reinforcements: has to be within 0..500"
   turn_zero      | "--timing 0..9"                | "--timing: has to be within 1..60"

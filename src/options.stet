@@ -11,6 +11,7 @@ pub type History = shortlist | all
 
 // Finds settings for a skirmish that the standard bot wins as often as you want.
 // A RANGE is LOW..HIGH, including both, or one number.
+// LOW..HIGH/STEP is LOW, LOW + STEP and so on, never past HIGH, as in 500..1000/50.
 pub data Options {
   gold: GoldRange = Range { low: 0, high: 1500 },  // the bot's starting gold
   reinforcements: ReinforcementsRange = Range { low: 0, high: 60 },  // soldiers who come to its aid

@@ -3,29 +3,38 @@
 import ./shuffle
 import ./skirmish { Setting }
 
-// The whole numbers from `low` to `high`, including both.
-pub data Range { low: Int, high: Int } where low <= high
+// `low`, `low + step` and so on, never past `high`.
+pub data Range { low: Int, high: Int, step: Int = 1 } where low <= high, step >= 1
 
 pub Range is Shown {
   fn text(self) -> Text {
+    if @step > 1 { return "{@low}..{@high}/{@step}" }
     if @low == @high { "{@low}" } else { "{@low}..{@high}" }
   }
 }
 
 pub Range is FromText {
-  misfit = "has to be a whole number, or LOW..HIGH with the lower number first"
+  misfit = "has to be a whole number, or LOW..HIGH with the lower number first, or LOW..HIGH/STEP with a whole STEP from 1"
 
   fn read(text: Str) -> Range? {
     (first, rest) = text.cut_text("..")
     low = try first.to_int()
-    high = if rest is some(last) { try last.to_int() } else { low }
-    if low <= high { Range { low, high } } else { none }
+    (last, step_text) = (rest else return Range { low, high: low }).cut('/')
+    high = try last.to_int()
+    step = if step_text is some(digits) { try digits.to_int() } else { 1 }
+    if low <= high and step >= 1 { Range { low, high, step } } else { none }
   }
 }
 
-pub fn Range.has(self, value: Int) -> Bool { @low <= value <= @high }
+pub fn Range.has(self, value: Int) -> Bool {
+  @low <= value <= @high and (value - @low) % @step == 0
+}
 
-fn Range.count(self) -> Int { @high - @low + 1 }
+fn Range.count(self) -> Int { (@high - @low) / @step + 1 }
+
+fn Range.nth(self, position: Int) -> Int { @low + position * @step }
+
+spec fn Range.position_of(self, value: Int) -> Int { (value - @low) / @step }
 
 pub type GoldRange = Range
   where 0 <= it.low and it.high <= skirmish.max_gold, "has to be within 0..10000"
@@ -73,15 +82,14 @@ inline fn Space.setting_at(self, index: Size) -> Setting {
   rest = index / @gold.count()
   prove rest < @reinforcements.count() * @timing.count()
   Setting {
-    gold: @gold.low + index % @gold.count(),
-    reinforcements: @reinforcements.low + rest % @reinforcements.count(),
-    timing: @timing.low + rest / @reinforcements.count(),
+    gold: @gold.nth(index % @gold.count()),
+    reinforcements: @reinforcements.nth(rest % @reinforcements.count()),
+    timing: @timing.nth(rest / @reinforcements.count()),
   }
 }
 
 spec fn Space.index_of(self, setting: Setting) -> Int {
-  rest = (setting.timing - @timing.low) * @reinforcements.count()
-    + setting.reinforcements
-    - @reinforcements.low
-  rest * @gold.count() + setting.gold - @gold.low
+  rest = @timing.position_of(setting.timing) * @reinforcements.count()
+    + @reinforcements.position_of(setting.reinforcements)
+  rest * @gold.count() + @gold.position_of(setting.gold)
 }

@@ -10,6 +10,15 @@ test "a range is one number or two" {
   expect Range.read(each("", "..", "1..", "..2", "3..2", "1..2..3", "1.5", "a..b", "1-2")) is none
 }
 
+test "a step is a whole number from 1, and follows two numbers" {
+  expect Range.read("0..40/5") == Range { low: 0, high: 40, step: 5 }
+  expect Range.read("0..40/1") == range(0, 40)
+  expect Range.read("5..5/2") == Range { low: 5, high: 5, step: 2 }
+  expect Range.read(
+    each("5/2", "5/1", "5/2..9", "0..9/0", "0..9/-1", "0..9/", "0..9/1.5", "0..9/2/2", "0../2")
+  ) is none
+}
+
 test "a range reads back as it was written" (original: Range) {
   expect Range.read("{original}") == original
 }
@@ -27,6 +36,51 @@ test "every setting comes up exactly once" (a: Width, b: Width, c: Width, seed: 
   settings = List.filled_by(a * b * c, i => space.setting(u32(i)))
   expect space.setting_count() == settings.size
   expect Set.of(settings).size == settings.size
+}
+
+type Step = Int where 1 <= it <= 14
+
+// The values of a range, by walking it.
+fn values(range: Range) -> List<Int> {
+  var all: List<Int> = [range.low]
+  while all[all.size - 1] + range.step <= range.high { all.push(all[all.size - 1] + range.step) }
+  all
+}
+
+test "settings on steps are drawn as from plain ranges with as many values" (
+  widths: [Width; 3],
+  steps: [Step; 3],
+  seed: u64,
+) {
+  space = Space {
+    gold: Range { low: 101, high: 100 + widths[0], step: steps[0] },
+    reinforcements: Range { low: 0, high: widths[1] - 1, step: steps[1] },
+    timing: Range { low: 61 - widths[2], high: 60, step: steps[2] },
+    seed,
+  }
+
+  (golds, armies, turns) = (values(space.gold), values(space.reinforcements), values(space.timing))
+  plain = Space {
+    gold: range(1, golds.size),
+    reinforcements: range(1, armies.size),
+    timing: range(1, turns.size),
+    seed,
+  }
+
+  expect space.setting_count() == golds.size * armies.size * turns.size
+  for candidate in 0..space.setting_count() {
+    nth = plain.setting(candidate)
+    expect space.setting(candidate) == Setting {
+      gold: golds[nth.gold - 1],
+      reinforcements: armies[nth.reinforcements - 1],
+      timing: turns[nth.timing - 1],
+    }
+  }
+}
+
+test "the largest step leaves just the low end" {
+  space = Space { ..widest(1), gold: Range { low: 7, high: 10_000, step: Int.max_value() } }
+  expect space.setting_count() == 501 * 60 and space.setting(0).gold == 7
 }
 
 test "the widest ranges don't repeat a setting either" {
