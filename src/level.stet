@@ -246,7 +246,10 @@ pub inline fn Level.find_promotion(edit self) -> Trial? {
 }
 
 // The best `count` trials that have gone no further than this level, in no particular order.
-pub fn Level.best_paused(self, count: Int) -> List<Trial> { @paused.best(count) }
+// With `after`, they're the best of those that are worse than it.
+pub fn Level.best_paused(self, count: Int, after: Trial? = none) -> List<Trial> {
+  @paused.best(count, after)
+}
 
 pub fn Level.paused_trials(self) -> List<Trial> { @best_paused(Int.max_value()) }
 

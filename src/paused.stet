@@ -112,8 +112,9 @@ inline fn Band.unpack(edit self, number: Size, goal: Goal) {
   }
 }
 
-// Returns the best `count` trials, or all of them if there are fewer, in no particular order.
-pub fn Paused.best(self, count: Int) -> List<Trial> {
+// Returns the best `count` trials, or all of them if there are fewer, in no particular order. With
+// `after`, only those that are worse than it are considered.
+pub fn Paused.best(self, count: Int, after: Trial? = none) -> List<Trial> {
   claim every trial in result { @trials.has(trial) }
 
   var best = Heap<Trial>()
@@ -122,13 +123,13 @@ pub fn Paused.best(self, count: Int) -> List<Trial> {
 
     prove every trial in band.trials() { @copies(trial) > 0 }
     if best.size == count { break }
-    for trial in band.ordered.unordered() { keep_best(edit best, count, trial, @goal) }
+    for trial in band.ordered.unordered() { keep_best(edit best, count, after, trial, @goal) }
     var cursor = Cursor {}
     spec var passed = 0
     while band.packed.next(edit cursor) is some(trial) {
       invariant band.packed.is_at(cursor, passed) and 0 <= passed <= band.packed.count
 
-      keep_best(edit best, count, trial, @goal)
+      keep_best(edit best, count, after, trial, @goal)
       spec passed += 1
     }
   }
@@ -139,9 +140,10 @@ pub fn Paused.best(self, count: Int) -> List<Trial> {
 fn Band.is_empty(self) -> Bool { @ordered.size + @packed.count == 0 }
 
 // Even one band may hold millions of trials, so they aren't all copied or sorted.
-fn keep_best(edit best: Heap<Trial>, count: Int, trial: Trial, goal: Goal) {
+fn keep_best(edit best: Heap<Trial>, count: Int, after: Trial?, trial: Trial, goal: Goal) {
   claim every kept in best.items() { kept == trial or (old best).items().has(kept) }
 
+  if after is some(passed) and not goal.prefers(passed, trial) { return }
   if best.size < count {
     best.push(trial, (a, b) => goal.prefers(b, a))
   } else if best.peek() is some(last) and goal.prefers(trial, last) {

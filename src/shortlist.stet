@@ -18,7 +18,10 @@ pub fn Entry.is_on_target(self) -> Bool { @points_off() <= @margin() }
 
 fn Entry.points_off(self) -> F64 { F64(@goal.miss(@trial)) / F64(@goal.games) }
 
-// Returns up to `size` entries, ordered by how far from the target each might really be.
+// The shortlist is ordered by how far from the target each entry might really be.
+pub fn Entry.rank(self) -> (F64, u32) { (@points_off() + @margin(), @trial.candidate) }
+
+// Returns the first `size` entries, or all of them if there are fewer.
 pub fn pick(levels: [Level], size: Int) -> List<Entry> {
   require size >= 1
 
@@ -29,7 +32,7 @@ pub fn pick(levels: [Level], size: Int) -> List<Entry> {
     }
   }
 
-  entries.sort_by(entry => (entry.points_off() + entry.margin(), entry.trial.candidate))
+  entries.sort_by(entry => entry.rank())
   entries.truncate(size)
   entries
 }
