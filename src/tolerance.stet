@@ -3,7 +3,7 @@
 // The margin is a square root, so both sides of a comparison are squared to keep it exact.
 import ./ranking { Goal, Trial }
 
-type Tenths = Decimal(1)
+pub type Tenths = Decimal(1)
 pub type Points = Tenths where 0.1 <= it <= 50
 
 // A distance from the target, in percentage points.

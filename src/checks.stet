@@ -1,0 +1,76 @@
+// Confirms a finished search's best settings on fresh games. Several checks may be out at once, but
+// one is only given out if it would be due even were all of those confirmed. So the same checks are
+// played, whatever order their results come in.
+import ./lineup { Lineup }
+import ./ranking { Goal, Trial }
+import ./scheduler { Job, Scheduler }
+import ./shortlist { Entry }
+import ./tolerance { Tolerance }
+
+// To confirm `places` settings. The budget is for the search and the checks together.
+pub data Terms { tolerance: Tolerance, places: Int, budget: Int } where places >= 1
+
+pub type Checks {
+  pub readonly terms: Terms,
+  pub readonly goal: Goal,  // That of one check, on its own games.
+  lineup: Lineup,
+  games_left: Int,
+  playing_count: Int = 0,
+  pub readonly result_count: Int = 0,
+  confirmed: List<Entry> = [],
+}
+
+pub type Ending = shortlist_full | none_left | out_of_budget
+
+pub fn Checks.new(search: Scheduler, terms: Terms) -> Checks {
+  require search.spent <= terms.budget
+
+  Checks {
+    terms,
+    goal: Goal { games: terms.tolerance.check_games(), target: search.levels[0].goal.target },
+    lineup: Lineup.new(search.levels, terms.tolerance),
+    games_left: terms.budget - search.spent,
+  }
+}
+
+// Whether `next_job` would return one.
+pub fn Checks.has_job(self) -> Bool {
+  @confirmed.size + @playing_count < @terms.places
+    and @goal.games <= @games_left
+    and @lineup.peek() is not none
+}
+
+// A check is a job for the games that follow a candidate's last. Its level is the search's.
+pub fn Checks.next_job(edit self) -> Job? {
+  if not @has_job() { return none }
+  Entry { trial, level, goal } = try @lineup.pop()
+  @games_left -= @goal.games
+  @playing_count += 1
+  Job { candidate: trial.candidate, level, from: goal.games, to: goal.games + @goal.games }
+}
+
+pub fn Checks.awaits_result(self) -> Bool { @playing_count > 0 }
+
+pub fn Checks.record(edit self, job: Job, wins: u32) {
+  require @awaits_result() and wins <= @goal.games
+
+  @playing_count -= 1
+  @result_count += 1
+  trial = Trial { candidate: job.candidate, wins }
+  if @terms.tolerance.confirms(trial, @goal) {
+    @confirmed.push(Entry { trial, level: job.level, goal: @goal })
+  }
+}
+
+pub fn Checks.games_played(self) -> Int { @result_count * Int(@goal.games) }
+
+// The confirmed settings, with their checks' wins. Their margins are equal, so the nearest is
+// first.
+pub fn Checks.shortlist(self) -> List<Entry> { @confirmed.sorted_by(entry => entry.rank()) }
+
+pub fn Checks.ending(self) -> Ending {
+  require not @has_job() and not @awaits_result()
+
+  if @confirmed.size == @terms.places { return :shortlist_full }
+  if @lineup.peek() is none { :none_left } else { :out_of_budget }
+}
