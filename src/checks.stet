@@ -13,7 +13,7 @@ pub data Terms { tolerance: Tolerance, places: Int, budget: Int } where places >
 pub type Checks {
   pub readonly terms: Terms,
   pub readonly goal: Goal,  // That of one check, on its own games.
-  lineup: Lineup,
+  pub readonly lineup: Lineup,
   games_left: Int,
   playing_count: Int = 0,
   pub readonly result_count: Int = 0,
@@ -22,14 +22,14 @@ pub type Checks {
 
 pub type Ending = shortlist_full | none_left | out_of_budget
 
-pub fn Checks.new(search: Scheduler, terms: Terms) -> Checks {
+pub fn Checks.new(take search: Scheduler, terms: Terms) -> Checks {
   require search.spent <= terms.budget
 
   Checks {
     terms,
     goal: Goal { games: terms.tolerance.check_games(), target: search.levels[0].goal.target },
-    lineup: Lineup.new(search.levels, terms.tolerance),
     games_left: terms.budget - search.spent,
+    lineup: Lineup.new(search, terms.tolerance),
   }
 }
 

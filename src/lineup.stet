@@ -2,6 +2,7 @@
 // tolerance rules out. There may be millions, so each level's are unpacked a page at a time.
 import ./level { Level }
 import ./ranking { Trial }
+import ./scheduler { Scheduler }
 import ./shortlist { Entry }
 import ./tolerance { Tolerance }
 
@@ -9,21 +10,26 @@ import ./tolerance { Tolerance }
 const most_pages = 32
 
 pub type Lineup {
-  levels: [Level],
+  pub readonly search: Scheduler,
   tolerance: Tolerance,
   // Each level's next trials, with the best last. It's empty if none is left.
   pages: List<List<Trial>>,
 }
 
-pub fn Lineup.new(levels: [Level], tolerance: Tolerance) -> Lineup {
-  Lineup { levels, tolerance, pages: levels.map(level => page_after(none, level)) }
+pub fn Lineup.new(take search: Scheduler, tolerance: Tolerance) -> Lineup {
+  pages = search.levels.map(level => page_after(none, level))
+  Lineup { search, tolerance, pages }
 }
 
 // Returns the entry that `pop` would.
 pub fn Lineup.peek(self) -> Entry? {
   var first: Entry? = none
   for number, page in @pages {
-    entry = Entry { trial: page.last() else continue, level: number, goal: @levels[number].goal }
+    entry = Entry {
+      trial: page.last() else continue,
+      level: number,
+      goal: @search.levels[number].goal,
+    }
 
     // The rest of its level are no nearer, and have the same margin, so they're ruled out too.
     if @tolerance.rules_out(entry.trial, entry.goal) { continue }
@@ -38,7 +44,7 @@ pub fn Lineup.pop(edit self) -> Entry? {
   entry = try @peek()
   edit page = @pages[entry.level]
   page.pop()
-  if page.is_empty() { page = page_after(entry.trial, @levels[entry.level]) }
+  if page.is_empty() { page = page_after(entry.trial, @search.levels[entry.level]) }
   entry
 }
 

@@ -1,5 +1,5 @@
 import random
-import ./scheduler { Plan, Scheduler }
+import ./scheduler { Plan }
 import ./tolerance { Points }
 
 fn drain(take lineup: Lineup) -> List<Entry> {
@@ -32,6 +32,6 @@ test "it's the whole shortlist, without those that are ruled out" (seed: u64, po
   tolerance = Tolerance { points }
   all = shortlist.pick(search.levels, Int.max_value())
   expect all.size == search.started
-  expect drain(Lineup.new(search.levels, tolerance))
+  expect drain(Lineup.new(search, tolerance))
     == all.filter(entry => not tolerance.rules_out(entry.trial, entry.goal))
 }

@@ -1,8 +1,10 @@
 // Runs a search with a thread for each worker. They share only the scheduler. A short trial takes
 // less time than passing its lock between cores, so a free worker takes a hand of several jobs, and
-// trades all of their results for its next hand.
+// trades all of their results for its next hand. The checks that follow a search are run in the
+// same way, with one to a hand.
 import cores
 import tasks
+import ./checks { Checks }
 import ./scheduler { Job, Scheduler }
 
 pub type WorkerCount = Int where 1 <= it <= 256, "has to be from 1 to 256"
@@ -63,6 +65,26 @@ Dispatcher is Jobs {
   }
 }
 
+locked type CheckDispatcher { checks: Checks, wake: tasks.Notify, has_sleeper: Bool = false }
+
+CheckDispatcher is Jobs {
+  fn trade(edit self, edit hand: List<Job>, wins: [u32]) -> Bool {
+    for i, job in hand { @checks.record(job, wins[i]) }
+
+    hand.clear()
+    if @checks.next_job() is some(job) { hand.push(job) }
+
+    if @has_sleeper and (@checks.has_job() or not @checks.awaits_result()) {
+      @has_sleeper = false
+      wake_sleepers(@wake)
+    }
+
+    must_sleep = hand.is_empty() and @checks.awaits_result()
+    if must_sleep { @has_sleeper = true }
+    not must_sleep
+  }
+}
+
 // This is a function of its own so that a claim can name it.
 fn wake_sleepers(wake: tasks.Notify) {
   claim tasks.Tasks.wake called
@@ -91,6 +113,19 @@ pub fn run(
   with Jobs = edit dispatcher { cores.each(count, _ => work(wake, play)) }
 
   dispatcher.scheduler
+}
+
+// Returns the checks once they've ended.
+pub fn run_checks(
+  take checks: Checks,
+  count: WorkerCount,
+  play: concurrent fn([Job]) -> List<u32>,
+) -> Checks {
+  wake = tasks.Notify.new()
+  var dispatcher = CheckDispatcher { checks, wake }
+  with Jobs = edit dispatcher { cores.each(count, _ => work(wake, play)) }
+
+  dispatcher.checks
 }
 
 // A worker that finds no job sleeps until there's one, or every result is in. It can't stop sooner,

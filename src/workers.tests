@@ -1,7 +1,11 @@
 import sim
 import tasks
+import ./check_model { play_checks }
+import ./checks { Terms }
 import ./model { Model, without_seat }
 import ./scheduler { Plan }
+import ./tolerance { Tolerance }
+import ./shortlist
 
 fn new_plan(budget: Int, candidate_count: u32) -> Plan {
   Plan { target: 60, budget, factor: 2, level_games: [4, 8, 16], candidate_count }
@@ -161,4 +165,36 @@ test "hands are single jobs at the start, and as the budget or the settings run 
   sizes = hand_sizes(new_scheduler(3000, u32(each(300, 1000))), 2)
   expect sizes.any(size => size >= 4)
   expect sizes.first_items(20).all(size => size == 1) and sizes.last_items(5).all(size => size == 1)
+}
+
+// A check has 385 games, and confirms some of the stand-in's settings but not others.
+fn check_terms(places: Int, budget: Int) -> Terms {
+  Terms { tolerance: Tolerance { points: 20 }, places, budget }
+}
+
+test "racing workers play just the checks that one worker would" {
+  set_time_limit(120s)
+  terms = each(check_terms(3, 100_000), check_terms(100, 100_000), check_terms(100, 2500))
+  search = run(new_scheduler(150, 16), 1, play)
+  expected = play_checks(search, terms, job => wins_in(job.candidate, job.from, job.to))
+  expect expected.confirmed.size > 0
+  simulate(only: [], () => {
+    done = run_checks(Checks.new(search, terms), 4, play)
+    expect done.shortlist() == expected.confirmed and done.ending() == expected.ending
+    expect done.result_count == expected.jobs.size
+  })
+}
+
+test "checks are played at once, and the others go on while one straggles" {
+  sim.set_max_delay(0ms)
+  search = run(new_scheduler(150, 16), 1, play)
+  first = shortlist.pick(search.levels, 1)[0].trial.candidate
+  start = Clock.monotonic()
+  done = run_checks(Checks.new(search, check_terms(3, 100_000)), 4, jobs => {
+    _ = tasks.sleep(if jobs[0].candidate == first { 1h } else { 1m })
+    [0]
+  })
+
+  expect done.result_count > 4 and done.ending() == :none_left
+  expect Clock.monotonic() - start < 1h + 1s
 }
