@@ -17,7 +17,7 @@ pub type Checks {
   games_left: Int,
   playing_count: Int = 0,
   pub readonly result_count: Int = 0,
-  confirmed: List<Entry> = [],
+  pub readonly confirmed: List<Entry> = [],
 }
 
 pub type Ending = shortlist_full | none_left | out_of_budget

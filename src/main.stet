@@ -4,6 +4,7 @@
 import cli
 import cores
 import io
+import ./checks { Checks }
 import ./history
 import ./options { Options }
 import ./report
@@ -21,11 +22,16 @@ fn main() -> u8 {
   plan = options.plan() catch e { return cli.report(e) }
   space = options.space()
 
-  search =
-    workers.run(Scheduler.new(plan), options.workers else cores.count(), jobs => play(jobs, space))
+  worker_count = options.workers else cores.count()
+  search = workers.run(Scheduler.new(plan), worker_count, jobs => play(jobs, space))
+  terms = options.terms() else {
+    print_outcome(search, none, options) catch e { return report_lost_output(e) }
+    return 0
+  }
 
-  print_outcome(search, options) catch e { return report_lost_output(e) }
-  0
+  checks = workers.run_checks(Checks.new(search, terms), worker_count, jobs => play(jobs, space))
+  print_outcome(checks.lineup.search, checks, options) catch e { return report_lost_output(e) }
+  if checks.confirmed.is_empty() { 3 } else { 0 }
 }
 
 // Left to print the help itself, cli would exit with 101 if it couldn't be written.
@@ -56,14 +62,21 @@ fn play(jobs: [Job], space: Space) -> List<u32> {
   skirmish.count_wins(runs, space.seed)
 }
 
-fn print_outcome(search: Scheduler, options: Options) {
+fn print_outcome(search: Scheduler, checks: Checks?, options: Options) {
   space = options.space()
-  entries = shortlist.pick(search.levels, options.shortlist)
+  (entries, qualifier) = if checks is some(done) and not done.confirmed.is_empty() {
+    (done.shortlist(), " ± {done.terms.tolerance}, confirmed on fresh games")
+  } else {
+    (shortlist.pick(search.levels, options.shortlist), "")
+  }
+
   io.with_stdout(add => {
-    add(report.summary(search, space))
-    add("\nShortlist for a win rate of {options.target}%\n")
+    add(report.summary(search, checks, space))
+    add("\nShortlist for a win rate of {options.target}%{qualifier}\n")
     add(report.shortlist_table(entries, space))
-    add(report.advice(search, entries))
+    add(
+      if checks is some(done) { report.checks_line(done) } else { report.advice(search, entries) }
+    )
     add("\nLevels\n")
     add(report.levels_table(search.levels))
     match options.history {

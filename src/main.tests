@@ -5,6 +5,12 @@ import ./skirmish { Setting }
 const small_search = "--budget 2000 --first-games 16 --levels 3 --shortlist 3"
 const small_report: [u8] = embed "golden/small.txt"
 const steps_report: [u8] = embed "golden/steps.txt"
+const confirmed_report: [u8] = embed "golden/confirmed.txt"
+const none_left_report: [u8] = embed "golden/none_left.txt"
+const none_confirmed_report: [u8] = embed "golden/none_confirmed.txt"
+const out_of_budget_report: [u8] = embed "golden/out_of_budget.txt"
+const round_ranges = "--gold 500..1000/50 --reinforcements 20..50/5 --timing 10..30/5"
+const bad_points = "has to be from 0.1 to 50, with one decimal at most"
 const bad_range = "has to be a whole number, or LOW..HIGH with the lower number first, or LOW..HIGH/STEP with a whole STEP from 1"
 
 fn with_tool(scene: fn()) { scenarios.run(main, autostart: false, scene) }
@@ -101,6 +107,44 @@ test "it doesn't suggest a larger budget once every setting has been tried" with
   })
 }
 
+test "with --within, the shortlist is confirmed on fresh games" with scenarios {
+  with_tool(() => {
+    expect run_command("{round_ranges} --within 1 --workers 1")
+      == CommandResult { stdout: confirmed_report.utf8_lossy() }
+  })
+}
+
+test "it says when no other setting was near enough to check" with scenarios {
+  with_tool(() => {
+    expect run_command("{round_ranges} --within 2 --budget 1000000 --levels 3 --workers 1")
+      == CommandResult { stdout: none_left_report.utf8_lossy() }
+  })
+}
+
+test "it says when a check didn't fit in the budget" with scenarios {
+  with_tool(() => {
+    search = "--gold 500..1000 --reinforcements 20..50 --timing 10..30 --first-games 64 --levels 2"
+    expect run_command("{search} --within 2.5 --budget 200001 --shortlist 4 --workers 1")
+      == CommandResult { stdout: out_of_budget_report.utf8_lossy() }
+  })
+}
+
+test "lucky settings aren't confirmed, and then the status is 3" with scenarios {
+  with_tool(() => {
+    search = "--gold 0..500/50 --reinforcements 0..30/5 --first-games 16 --levels 1"
+    expect run_command("{search} --shortlist 3 --within 2 --workers {each(1, 3)}")
+      == CommandResult { exit_code: 3, stdout: none_confirmed_report.utf8_lossy() }
+  })
+}
+
+test "the help explains steps and --within" with scenarios {
+  with_tool(() => {
+    help = run_command("--help")
+    expect help.exit_code == 0 and help.stderr == ""
+    expect help.stdout.contains("LOW..HIGH/STEP") and help.stdout.contains("--within POINTS")
+  })
+}
+
 table Mistake    | arguments: Str                 | message: Str {
   backward_range | "--gold 5..1"                  | "--gold {bad_range}"
   no_step        | "--gold 500..1000/0"           | "--gold {bad_range}"
@@ -114,6 +158,11 @@ table Mistake    | arguments: Str                 | message: Str {
   no_levels      | "--levels 0"                   | "--levels: has to be at least 1"
   tiny_budget    | "--budget 1023"                | "--budget is less than --first-games, so no trial could be run"
   long_trial     | "--factor 9223372036854775807" | "a trial can't be over 4,294,967,295 games, so lower --first-games, --factor or --levels"
+  no_points      | "--within 0"                   | "--within {bad_points}"
+  two_decimals   | "--within 0.25"                | "--within {bad_points}"
+  one_check      | "--within 1 --budget 307327"   | "--budget is less than two checks, or 307328 games, so raise it or --within"
+  one_trial      | "--within 50 --budget 2047"    | "with --within, --budget has to be at least twice --first-games"
+  long_check     | "--first-games 4294813632 --levels 1 --budget 9000000000 --within 1" | "a trial and its check can't be over 4,294,967,295 games, so lower --first-games, --factor or --levels, or raise --within"
 }
 
 test "a bad command line is refused with its reason" with scenarios {

@@ -1,8 +1,10 @@
 // The command line. The comments on Options are its --help.
 import cli
+import ./checks { Terms }
 import ./ranking { Factor, Percent }
 import ./scheduler { LevelGames, Plan }
 import ./space { GoldRange, Range, ReinforcementsRange, Space, TimingRange }
+import ./tolerance { Tolerance }
 import ./workers { WorkerCount }
 
 type Positive = Int where it >= 1, "has to be at least 1"
@@ -12,11 +14,15 @@ pub type History = shortlist | all
 // Finds settings for a skirmish that the standard bot wins as often as you want.
 // A RANGE is LOW..HIGH, including both, or one number.
 // LOW..HIGH/STEP is LOW, LOW + STEP and so on, never past HIGH, as in 500..1000/50.
+// With --within, the best settings then play a check of fresh games, paid for from the budget.
+// Only those whose whole margin is within POINTS of the target are confirmed and listed.
+// If there are none, it lists the search's own shortlist, and exits with status 3.
 pub data Options {
   gold: GoldRange = Range { low: 0, high: 1500 },  // the bot's starting gold
   reinforcements: ReinforcementsRange = Range { low: 0, high: 60 },  // soldiers who come to its aid
   timing: TimingRange = Range { low: 1, high: 60 },  // the turn on which they arrive
   target: Percent = 60,  // how often the bot should win
+  within: Tolerance?,  // how near the target is near enough (0.1 to 50, with one decimal at most)
   budget: Positive = 100_000_000,  // the most games to play in all
   first_games: Positive = 1024,  // the games that each candidate plays at level 1
   factor: Factor = 4,  // promote the best 1 in N, to N times the games
@@ -32,6 +38,7 @@ pub Options is cli.Cli {
   reinforcements as "--reinforcements RANGE",
   timing as "--timing RANGE",
   target as "--target PERCENT",
+  within as "--within POINTS",
   budget as "--budget GAMES",
   history as "--history"
 }
@@ -42,7 +49,7 @@ pub fn Options.space(self) -> Space {
 
 pub fn Options.plan(self) -> Plan {
   claim if succeeds {
-    result.budget == @budget
+    result.budget == @budget - @held_back()
       and result.target == @target
       and result.factor == @factor
       and result.candidate_count == @space().setting_count()
@@ -53,12 +60,47 @@ pub fn Options.plan(self) -> Plan {
     "a trial can't be over 4,294,967,295 games, so lower --first-games, --factor or --levels",
   )
 
+  if @within is some(tolerance) {
+    @refuse_unless_checks_fit(tolerance.check_games(), level_games[level_games.size - 1])
+  }
+
   Plan {
     target: @target,
-    budget: @budget,
+    budget: @budget - @held_back(),
     factor: @factor,
     level_games,
     candidate_count: @space().setting_count(),
+  }
+}
+
+// Returns none if no checks were asked for.
+pub fn Options.terms(self) -> Terms? {
+  Terms { tolerance: try @within, places: @shortlist, budget: @budget }
+}
+
+// The games that the search leaves for checks.
+fn Options.held_back(self) -> Int {
+  tolerance = @within else return 0
+  Int(min(2 * i128(@shortlist) * tolerance.check_games(), @budget / 2))
+}
+
+fn Options.refuse_unless_checks_fit(self, check_games: Int, last_level_games: Int) {
+  if @budget / 2 < check_games {
+    fail cli.invalid(
+      "promote",
+      "--budget is less than two checks, or {2 * check_games} games, so raise it or --within",
+    )
+  }
+
+  if @budget / 2 < @first_games {
+    fail cli.invalid("promote", "with --within, --budget has to be at least twice --first-games")
+  }
+
+  if last_level_games + check_games > u32.max_value() {
+    fail cli.invalid(
+      "promote",
+      "a trial and its check can't be over 4,294,967,295 games, so lower --first-games, --factor or --levels, or raise --within",
+    )
   }
 }
 

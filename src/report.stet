@@ -1,14 +1,16 @@
 // Words the outcome of a finished search. Levels and candidates are numbered from 1 here.
 import unicode
+import ./checks { Checks }
 import ./level { Level }
 import ./scheduler { Scheduler }
 import ./shortlist { Entry }
 import ./space { Space }
 
-pub fn summary(search: Scheduler, space: Space) -> Text {
-  played = search.levels.sum(level => level.games_played())
+pub fn summary(search: Scheduler, checks: Checks?, space: Space) -> Text {
+  played = search.levels.sum(level => level.games_played()) + (checks?.games_played() else 0)
+  budget = checks?.terms.budget else search.budget
   "Tried {Int(search.started).with_commas()} of {Int(space.setting_count()).with_commas()} "
-    + "settings, and played {played.with_commas()} of {search.budget.with_commas()} games.\n"
+    + "settings, and played {played.with_commas()} of {budget.with_commas()} games.\n"
 }
 
 pub fn shortlist_table(entries: [Entry], space: Space) -> Text {
@@ -65,6 +67,18 @@ pub fn advice(search: Scheduler, entries: [Entry]) -> Text {
   }
 
   text
+}
+
+// This takes the place of the advice.
+pub fn checks_line(checks: Checks) -> Text {
+  reason = match checks.ending() {
+    :shortlist_full => ""
+    :out_of_budget => " The budget ran out."
+    :none_left => " No other tried setting was near enough."
+  }
+
+  "\nConfirmed {checks.confirmed.size.with_commas()} of {checks.result_count.with_commas()} checked, "
+    + "in {checks.games_played().with_commas()} games.{reason}\n"
 }
 
 pub fn levels_table(levels: [Level]) -> Text {
