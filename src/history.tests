@@ -43,12 +43,12 @@ fn plain_line(row: [Text], widths: [Int]) -> Text {
 // Wide ranges and long trials make columns wider than their headings.
 test "it writes what the plain version does" (seed: u64, jobs: u8, is_all: Bool) {
   var rng = random.new(seed)
-  space = Space {
-    gold: Range { low: [0, 9950][rng.below(2)], high: rng.between(9999, 10_000) },
-    reinforcements: Range { low: 0, high: 500 },
-    timing: Range { low: 1, high: 60 },
+  space = Space.new(
+    Range { low: [0, 9950][rng.below(2)], high: rng.between(9999, 10_000) },
+    Range { low: 0, high: 500 },
+    Range { low: 1, high: 60 },
     seed,
-  }
+  )
 
   first_games = [1, 16, 100, 1_000_000][rng.below(4)]
   level_games = List.filled_by(12, level => u32(first_games << level))
@@ -78,12 +78,12 @@ test "it writes what the plain version does" (seed: u64, jobs: u8, is_all: Bool)
 test "the widest values fill their columns" {
   level_games = List.filled_by(12, level => u32(1 << (20 + level)))
   search = Scheduler.new(Plan { target: 60, budget: 0, factor: 2, level_games, candidate_count: 0 })
-  space = Space {
-    gold: Range { low: 0, high: 10_000 },
-    reinforcements: Range { low: 0, high: 500 },
-    timing: Range { low: 1, high: 60 },
-    seed: 1,
-  }
+  space = Space.new(
+    Range { low: 0, high: 10_000 },
+    Range { low: 0, high: 500 },
+    Range { low: 1, high: 60 },
+    1,
+  )
 
   trial = Trial { candidate: u32(each(99_999_998, 99_999_999)), wins: 1 << 27 }
   promotion = Promotion { trial, results: 300_000_000, spent: Int.max_value() }

@@ -43,9 +43,7 @@ pub Options is cli.Cli {
   history as "--history"
 }
 
-pub fn Options.space(self) -> Space {
-  Space { gold: @gold, reinforcements: @reinforcements, timing: @timing, seed: @seed }
-}
+pub fn Options.space(self) -> Space { Space.new(@gold, @reinforcements, @timing, @seed) }
 
 pub fn Options.plan(self) -> Plan {
   claim if succeeds {

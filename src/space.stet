@@ -45,17 +45,39 @@ pub type ReinforcementsRange = Range
 pub type TimingRange = Range
   where 1 <= it.low and it.high <= skirmish.last_turn, "has to be within 1..60"
 
-pub data Space {
+// Every job looks up a setting, so the ranges' values are counted just once.
+pub type Space {
+  pub readonly gold: GoldRange,
+  pub readonly reinforcements: ReinforcementsRange,
+  pub readonly timing: TimingRange,
+  pub readonly seed: u64,
+  golds: Count,
+  armies: Count,
+  turns: Count,
+}
+  claim @golds == @gold.count() and @armies == @reinforcements.count() and @turns == @timing.count()
+
+type Count = Int where 1 <= it <= skirmish.max_gold + 1
+
+pub fn Space.new(
   gold: GoldRange,
   reinforcements: ReinforcementsRange,
   timing: TimingRange,
   seed: u64,
+) -> Space {
+  Space {
+    gold,
+    reinforcements,
+    timing,
+    seed,
+    golds: gold.count(),
+    armies: reinforcements.count(),
+    turns: timing.count(),
+  }
 }
 
 // The widest ranges have about 300 million settings.
-pub fn Space.setting_count(self) -> u32 {
-  u32(@gold.count() * @reinforcements.count() * @timing.count())
-}
+pub fn Space.setting_count(self) -> u32 { u32(@golds * @armies * @turns) }
 
 pub fn Space.setting(self, candidate: u32) -> Setting {
   require candidate < @setting_count()
@@ -79,17 +101,17 @@ inline fn Space.setting_at(self, index: Size) -> Setting {
   proved require index < @setting_count()
   claim @index_of(result) == index
 
-  rest = index / @gold.count()
-  prove rest < @reinforcements.count() * @timing.count()
+  rest = index / @golds
+  prove rest < @armies * @turns
   Setting {
-    gold: @gold.nth(index % @gold.count()),
-    reinforcements: @reinforcements.nth(rest % @reinforcements.count()),
-    timing: @timing.nth(rest / @reinforcements.count()),
+    gold: @gold.nth(index % @golds),
+    reinforcements: @reinforcements.nth(rest % @armies),
+    timing: @timing.nth(rest / @armies),
   }
 }
 
 spec fn Space.index_of(self, setting: Setting) -> Int {
-  rest = @timing.position_of(setting.timing) * @reinforcements.count()
+  rest = @timing.position_of(setting.timing) * @armies
     + @reinforcements.position_of(setting.reinforcements)
-  rest * @gold.count() + @gold.position_of(setting.gold)
+  rest * @golds + @gold.position_of(setting.gold)
 }

@@ -1,7 +1,7 @@
 fn range(low: Int, high: Int) -> Range { Range { low, high } }
 
 fn widest(seed: u64) -> Space {
-  Space { gold: range(0, 10_000), reinforcements: range(0, 500), timing: range(1, 60), seed }
+  Space.new(range(0, 10_000), range(0, 500), range(1, 60), seed)
 }
 
 test "a range is one number or two" {
@@ -26,12 +26,7 @@ test "a range reads back as it was written" (original: Range) {
 type Width = Int where 1 <= it <= 12
 
 test "every setting comes up exactly once" (a: Width, b: Width, c: Width, seed: u64) {
-  space = Space {
-    gold: range(101, 100 + a),
-    reinforcements: range(0, b - 1),
-    timing: range(61 - c, 60),
-    seed,
-  }
+  space = Space.new(range(101, 100 + a), range(0, b - 1), range(61 - c, 60), seed)
 
   settings = List.filled_by(a * b * c, i => space.setting(u32(i)))
   expect space.setting_count() == settings.size
@@ -52,20 +47,15 @@ test "settings on steps are drawn as from plain ranges with as many values" (
   steps: [Step; 3],
   seed: u64,
 ) {
-  space = Space {
-    gold: Range { low: 101, high: 100 + widths[0], step: steps[0] },
-    reinforcements: Range { low: 0, high: widths[1] - 1, step: steps[1] },
-    timing: Range { low: 61 - widths[2], high: 60, step: steps[2] },
+  space = Space.new(
+    Range { low: 101, high: 100 + widths[0], step: steps[0] },
+    Range { low: 0, high: widths[1] - 1, step: steps[1] },
+    Range { low: 61 - widths[2], high: 60, step: steps[2] },
     seed,
-  }
+  )
 
   (golds, armies, turns) = (values(space.gold), values(space.reinforcements), values(space.timing))
-  plain = Space {
-    gold: range(1, golds.size),
-    reinforcements: range(1, armies.size),
-    timing: range(1, turns.size),
-    seed,
-  }
+  plain = Space.new(range(1, golds.size), range(1, armies.size), range(1, turns.size), seed)
 
   expect space.setting_count() == golds.size * armies.size * turns.size
   for candidate in 0..space.setting_count() {
@@ -79,7 +69,8 @@ test "settings on steps are drawn as from plain ranges with as many values" (
 }
 
 test "the largest step leaves just the low end" {
-  space = Space { ..widest(1), gold: Range { low: 7, high: 10_000, step: Int.max_value() } }
+  space =
+    Space.new(Range { low: 7, high: 10_000, step: Int.max_value() }, range(0, 500), range(1, 60), 1)
   expect space.setting_count() == 501 * 60 and space.setting(0).gold == 7
 }
 
