@@ -19,11 +19,29 @@ pub type Checks {
   pub readonly result_count: Int = 0,
   pub readonly confirmed: List<Entry> = [],
 }
+  claim @goal.games == @terms.tolerance.check_games()
+    and @goal.target == @lineup.search.levels[0].goal.target
+
+  // The search and the checks together keep to the budget.
+  claim @games_left == @terms.budget - @games_spent() and @games_left >= 0
+
+  // Even if all that are out were confirmed, none of them would have been played in vain.
+  claim @playing_count >= 0 and @confirmed.size + @playing_count <= @terms.places
+
+  claim every entry in @confirmed {
+    entry.goal == @goal and @terms.tolerance.holds_whole_margin(entry.trial, @goal)
+  }
+
+// Games played plus games assigned, by the search and the checks.
+spec fn Checks.games_spent(self) -> Int {
+  @lineup.search.spent + (@result_count + @playing_count) * @goal.games
+}
 
 pub type Ending = shortlist_full | none_left | out_of_budget
 
 pub fn Checks.new(take search: Scheduler, terms: Terms) -> Checks {
   require search.spent <= terms.budget
+  claim result.terms == terms and result.games_spent() == search.spent and result.confirmed == []
 
   Checks {
     terms,
@@ -42,6 +60,11 @@ pub fn Checks.has_job(self) -> Bool {
 
 // A check is a job for the games that follow a candidate's last. Its level is the search's.
 pub fn Checks.next_job(edit self) -> Job? {
+  claim (result is not none) == (old self).has_job()
+  claim @games_spent()
+    == (old self).games_spent() + if result is some(job) { job.to - job.from } else { 0 }
+  claim if result is some(job) { job.to - job.from == @goal.games }
+
   if not @has_job() { return none }
   Entry { trial, level, goal } = try @lineup.pop()
   @games_left -= @goal.games
@@ -53,6 +76,16 @@ pub fn Checks.awaits_result(self) -> Bool { @playing_count > 0 }
 
 pub fn Checks.record(edit self, job: Job, wins: u32) {
   require @awaits_result() and wins <= @goal.games
+  claim @games_spent() == (old self).games_spent()
+
+  // It's judged on the check's wins alone.
+  spec fresh = Trial { candidate: job.candidate, wins }
+  claim @confirmed
+    == if @terms.tolerance.holds_whole_margin(fresh, @goal) {
+      old @confirmed + [Entry { trial: fresh, level: job.level, goal: @goal }]
+    } else {
+      old @confirmed
+    }
 
   @playing_count -= 1
   @result_count += 1
@@ -66,7 +99,11 @@ pub fn Checks.games_played(self) -> Int { @result_count * Int(@goal.games) }
 
 // The confirmed settings, with their checks' wins. Their margins are equal, so the nearest is
 // first.
-pub fn Checks.shortlist(self) -> List<Entry> { @confirmed.sorted_by(entry => entry.rank()) }
+pub fn Checks.shortlist(self) -> List<Entry> {
+  claim is_permutation(result, @confirmed)
+
+  @confirmed.sorted_by(entry => entry.rank())
+}
 
 pub fn Checks.ending(self) -> Ending {
   require not @has_job() and not @awaits_result()

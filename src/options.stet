@@ -73,11 +73,16 @@ pub fn Options.plan(self) -> Plan {
 
 // Returns none if no checks were asked for.
 pub fn Options.terms(self) -> Terms? {
+  claim result?.tolerance == @within
+  claim if result is some(terms) { terms.budget == @budget and terms.places == @shortlist }
+
   Terms { tolerance: try @within, places: @shortlist, budget: @budget }
 }
 
 // The games that the search leaves for checks.
 fn Options.held_back(self) -> Int {
+  claim 0 <= 2 * result <= @budget and if @within is none { result == 0 }
+
   tolerance = @within else return 0
   Int(min(2 * i128(@shortlist) * tolerance.check_games(), @budget / 2))
 }

@@ -66,9 +66,22 @@ Dispatcher is Jobs {
 }
 
 locked type CheckDispatcher { checks: Checks, wake: tasks.Notify, has_sleeper: Bool = false }
+  claim if @has_sleeper { not @checks.has_job() and @checks.awaits_result() }
 
 CheckDispatcher is Jobs {
   fn trade(edit self, edit hand: List<Job>, wins: [u32]) -> Bool {
+    claim if hand.is_empty() { not @checks.has_job() }
+    claim result == (not hand.is_empty() or not @checks.awaits_result())
+    claim if not result { @has_sleeper }
+    claim if old @has_sleeper and not @has_sleeper { wake_sleepers(@wake) called }
+
+    claim Checks.record.calls.size == old hand.size
+    claim before Checks.record(_, job, won) {
+      (old hand).get(Checks.record.calls.size) == job and wins.get(Checks.record.calls.size) == won
+    }
+
+    claim hand == Checks.next_job.calls.filter_map(call => call.result else none)
+
     for i, job in hand { @checks.record(job, wins[i]) }
 
     hand.clear()
