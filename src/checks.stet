@@ -65,6 +65,16 @@ pub fn Checks.next_job(edit self) -> Job? {
     == (old self).games_spent() + if result is some(job) { job.to - job.from } else { 0 }
   claim if result is some(job) { job.to - job.from == @goal.games }
 
+  // A candidate has one check at most, and on none of the games that the search gave it.
+  claim if result is some(job) {
+    not (old @lineup).has_given(job.candidate)
+      and @lineup.has_given(job.candidate)
+      and @lineup.search.stopped_by(job.candidate, job.from)
+  }
+
+  claim (old @lineup).taken.is_prefix_of(@lineup.taken)
+    and identical(@lineup.search, old @lineup.search)
+
   if not @has_job() { return none }
   Entry { trial, level, goal } = try @lineup.pop()
   @games_left -= @goal.games
@@ -76,7 +86,7 @@ pub fn Checks.awaits_result(self) -> Bool { @playing_count > 0 }
 
 pub fn Checks.record(edit self, job: Job, wins: u32) {
   require @awaits_result() and wins <= @goal.games
-  claim @games_spent() == (old self).games_spent()
+  claim @games_spent() == (old self).games_spent() and identical(@lineup, old @lineup)
 
   // It's judged on the check's wins alone.
   spec fresh = Trial { candidate: job.candidate, wins }

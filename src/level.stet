@@ -1,5 +1,5 @@
 // One level of effort. A candidate that enters it is playing, then paused, and perhaps promoted.
-import ./paused { Paused }
+import ./paused { Paused, follows }
 import ./promoted { Promoted, Promotion }
 import ./ranking { Factor, Goal, Trial, count_better, is_better, ranks_in_best_fraction }
 
@@ -63,6 +63,8 @@ pub spec fn Level.times_promoted(self, candidate: u32) -> Int {
 }
 
 pub spec fn Level.is_playing(self, trial: Trial) -> Bool { @seats.has(trial) }
+
+pub spec fn Level.is_paused(self, trial: Trial) -> Bool { @paused.trials.has(trial) }
 
 pub spec fn Level.is_paused_with(self, candidate: u32, wins: Int) -> Bool {
   any trial in @paused.trials { trial.candidate == candidate and trial.wins == wins }
@@ -248,10 +250,25 @@ pub inline fn Level.find_promotion(edit self) -> Trial? {
 // The best `count` trials that have gone no further than this level, in no particular order.
 // With `after`, they're the best of those that are worse than it.
 pub fn Level.best_paused(self, count: Int, after: Trial? = none) -> List<Trial> {
+  claim every trial in result { @is_paused(trial) and follows(trial, after, @goal) }
+  claim every candidate: u32 { times_in(result, candidate) <= 1 }
+
   @paused.best(count, after)
 }
 
 pub fn Level.paused_trials(self) -> List<Trial> { @best_paused(Int.max_value()) }
+
+// A candidate that's paused has just that one result here, and hasn't been promoted.
+pub proof fn paused_is_final(level: Level, trial: Trial) {
+  require level.is_paused(trial)
+  claim level.times_entered(trial.candidate) == 1 and level.times_promoted(trial.candidate) == 0
+  claim every other: Trial {
+    if level.is_paused(other) and other.candidate == trial.candidate { other == trial }
+  }
+
+  prove level.times_entered(trial.candidate) <= 1
+    and times_in(level.paused.trials, trial.candidate) == 1
+}
 
 proof fn unpromoted_results_are_paused(level: Level) {
   claim every trial in level.results {

@@ -115,33 +115,75 @@ inline fn Band.unpack(edit self, number: Size, goal: Goal) {
 // Returns the best `count` trials, or all of them if there are fewer, in no particular order. With
 // `after`, only those that are worse than it are considered.
 pub fn Paused.best(self, count: Int, after: Trial? = none) -> List<Trial> {
-  claim every trial in result { @trials.has(trial) }
+  claim every trial in result { @trials.has(trial) and follows(trial, after, @goal) }
+  claim every trial: Trial { result.count_of(trial) <= @trials.count_of(trial) }
 
   var best = Heap<Trial>()
-  for band in @bands {
-    invariant every kept in best.items() { @trials.has(kept) }
-
-    prove every trial in band.trials() { @copies(trial) > 0 }
-    if best.size == count { break }
-    for trial in band.ordered.unordered() { keep_best(edit best, count, after, trial, @goal) }
-    var cursor = Cursor {}
-    spec var passed = 0
-    while band.packed.next(edit cursor) is some(trial) {
-      invariant band.packed.is_at(cursor, passed) and 0 <= passed <= band.packed.count
-
-      keep_best(edit best, count, after, trial, @goal)
-      spec passed += 1
+  for number, band in @bands {
+    invariant every kept in best.items() { follows(kept, after, @goal) }
+    invariant every trial: Trial {
+      best.items().count_of(trial)
+        <= if band_of(trial, @goal) < number { @copies(trial) } else { 0 }
     }
+
+    if best.size == count { break }
+    band.offer(edit best, count, after, @goal)
   }
 
   best.into_list()
+}
+
+pub spec fn follows(trial: Trial, after: Trial?, goal: Goal) -> Bool {
+  if after is some(passed) { is_better(passed, trial, goal) } else { true }
+}
+
+fn Band.offer(self, edit best: Heap<Trial>, count: Int, after: Trial?, goal: Goal) {
+  claim every kept in best.items() { follows(kept, after, goal) or (old best).items().has(kept) }
+  claim every trial: Trial {
+    best.items().count_of(trial) <= (old best).items().count_of(trial) + @trials().count_of(trial)
+  }
+
+  for at, trial in @ordered.unordered() {
+    invariant every kept in best.items() {
+      follows(kept, after, goal) or (old best).items().has(kept)
+    }
+
+    invariant every other: Trial {
+      best.items().count_of(other)
+        <= (old best).items().count_of(other) + @ordered.items()[..at].count_of(other)
+    }
+
+    keep_best(edit best, count, after, trial, goal)
+  }
+
+  var cursor = Cursor {}
+  spec var passed = 0
+  while @packed.next(edit cursor) is some(trial) {
+    invariant @packed.is_at(cursor, passed) and 0 <= passed <= @packed.count
+    invariant every kept in best.items() {
+      follows(kept, after, goal) or (old best).items().has(kept)
+    }
+
+    invariant every other: Trial {
+      best.items().count_of(other)
+        <= (old best).items().count_of(other)
+          + @ordered.items().count_of(other)
+          + @packed.added[..passed].count_of(other)
+    }
+
+    keep_best(edit best, count, after, trial, goal)
+    spec passed += 1
+  }
 }
 
 fn Band.is_empty(self) -> Bool { @ordered.size + @packed.count == 0 }
 
 // Even one band may hold millions of trials, so they aren't all copied or sorted.
 fn keep_best(edit best: Heap<Trial>, count: Int, after: Trial?, trial: Trial, goal: Goal) {
-  claim every kept in best.items() { kept == trial or (old best).items().has(kept) }
+  claim every kept in best.items() { follows(kept, after, goal) or (old best).items().has(kept) }
+  claim every other: Trial {
+    best.items().count_of(other) <= (old best).items().count_of(other) + Int(other == trial)
+  }
 
   if after is some(passed) and not goal.prefers(passed, trial) { return }
   if best.size < count {

@@ -1,6 +1,6 @@
 // Asynchronous successive halving. It decides what a free worker does next, from the results that
 // are in so far, and never waits for the rest.
-import ./level { Level, Seat }
+import ./level { Level, Seat, paused_is_final }
 import ./ranking { Factor, Goal, Percent, Trial }
 
 pub data Plan {
@@ -123,6 +123,23 @@ pub proof fn levels_share_no_games(scheduler: Scheduler, lower: Size, higher: Si
   claim scheduler.levels[lower].goal.games <= scheduler.levels[higher].from
 
   if lower < higher - 1 { levels_share_no_games(scheduler, lower, higher - 1) }
+}
+
+// A paused candidate has gone no further, so the games after its level's are fresh.
+pub proof fn paused_went_no_higher(scheduler: Scheduler, trial: Trial, level: Size, higher: Size) {
+  require level < higher < scheduler.levels.size and scheduler.levels[level].is_paused(trial)
+  claim scheduler.levels[higher].times_entered(trial.candidate) == 0
+
+  paused_is_final(scheduler.levels[level], trial)
+  if level < higher - 1 { paused_went_no_higher(scheduler, trial, level, higher - 1) }
+  prove scheduler.levels[higher - 1].times_promoted(trial.candidate) == 0
+}
+
+// Whether the search gave the candidate no game that's numbered `from` or later.
+pub spec fn Scheduler.stopped_by(self, candidate: u32, from: Int) -> Bool {
+  every level in @levels {
+    if level.times_entered(candidate) > 0 { level.goal.games <= from }
+  }
 }
 
 pub fn Scheduler.new(plan: Plan) -> Scheduler {
