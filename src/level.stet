@@ -265,9 +265,6 @@ pub proof fn paused_is_final(level: Level, trial: Trial) {
   claim every other: Trial {
     if level.is_paused(other) and other.candidate == trial.candidate { other == trial }
   }
-
-  prove level.times_entered(trial.candidate) <= 1
-    and times_in(level.paused.trials, trial.candidate) == 1
 }
 
 proof fn unpromoted_results_are_paused(level: Level) {

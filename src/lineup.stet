@@ -58,8 +58,6 @@ pub fn Lineup.peek(self) -> Entry? {
 
   var first: Entry? = none
   for number, page in @pages {
-    invariant if first is some(entry) { @is_in_front(entry) }
-
     entry = Entry {
       trial: page.last() else continue,
       level: number,

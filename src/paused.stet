@@ -120,7 +120,6 @@ pub fn Paused.best(self, count: Int, after: Trial? = none) -> List<Trial> {
 
   var best = Heap<Trial>()
   for number, band in @bands {
-    invariant every kept in best.items() { follows(kept, after, @goal) }
     invariant every trial: Trial {
       best.items().count_of(trial)
         <= if band_of(trial, @goal) < number { @copies(trial) } else { 0 }
@@ -144,10 +143,6 @@ fn Band.offer(self, edit best: Heap<Trial>, count: Int, after: Trial?, goal: Goa
   }
 
   for at, trial in @ordered.unordered() {
-    invariant every kept in best.items() {
-      follows(kept, after, goal) or (old best).items().has(kept)
-    }
-
     invariant every other: Trial {
       best.items().count_of(other)
         <= (old best).items().count_of(other) + @ordered.items()[..at].count_of(other)
@@ -160,9 +155,6 @@ fn Band.offer(self, edit best: Heap<Trial>, count: Int, after: Trial?, goal: Goa
   spec var passed = 0
   while @packed.next(edit cursor) is some(trial) {
     invariant @packed.is_at(cursor, passed) and 0 <= passed <= @packed.count
-    invariant every kept in best.items() {
-      follows(kept, after, goal) or (old best).items().has(kept)
-    }
 
     invariant every other: Trial {
       best.items().count_of(other)

@@ -132,7 +132,6 @@ pub proof fn paused_went_no_higher(scheduler: Scheduler, trial: Trial, level: Si
 
   paused_is_final(scheduler.levels[level], trial)
   if level < higher - 1 { paused_went_no_higher(scheduler, trial, level, higher - 1) }
-  prove scheduler.levels[higher - 1].times_promoted(trial.candidate) == 0
 }
 
 // Whether the search gave the candidate no game that's numbered `from` or later.

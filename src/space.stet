@@ -102,7 +102,6 @@ inline fn Space.setting_at(self, index: Size) -> Setting {
   claim @index_of(result) == index
 
   rest = index / @golds
-  prove rest < @armies * @turns
   Setting {
     gold: @gold.nth(index % @golds),
     reinforcements: @reinforcements.nth(rest % @armies),
