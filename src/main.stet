@@ -62,7 +62,7 @@ fn play(jobs: [Job], space: Space) -> List<u32> {
   skirmish.count_wins(runs, space.seed)
 }
 
-fn print_outcome(search: Scheduler, checks: Checks?, options: Options) {
+fn print_outcome(search: Scheduler, checks: read Checks?, options: Options) {
   space = options.space()
   (entries, qualifier) = if checks is some(done) and not done.confirmed.is_empty() {
     (done.shortlist(), " ± {done.terms.tolerance}, confirmed on fresh games")

@@ -6,7 +6,7 @@ import ./scheduler { Scheduler }
 import ./shortlist { Entry }
 import ./space { Space }
 
-pub fn summary(search: Scheduler, checks: Checks?, space: Space) -> Text {
+pub fn summary(search: Scheduler, checks: read Checks?, space: Space) -> Text {
   played = search.levels.sum(level => level.games_played()) + (checks?.games_played() else 0)
   budget = checks?.terms.budget else search.budget
   "Tried {Int(search.started).with_commas()} of {Int(space.setting_count()).with_commas()} "
