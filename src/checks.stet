@@ -42,6 +42,7 @@ pub type Ending = shortlist_full | none_left | out_of_budget
 pub fn Checks.new(take search: Scheduler, terms: Terms) -> Checks {
   require search.spent <= terms.budget
   claim result.terms == terms and result.games_spent() == search.spent and result.confirmed == []
+  claim identical(result.lineup.search, search)
 
   Checks {
     terms,
@@ -61,6 +62,7 @@ pub fn Checks.has_job(self) -> Bool {
 // A check is a job for the games that follow a candidate's last. Its level is the search's.
 pub fn Checks.next_job(edit self) -> Job? {
   claim (result is not none) == (old self).has_job()
+  claim @terms == old @terms and @confirmed == old @confirmed
   claim @games_spent()
     == (old self).games_spent() + if result is some(job) { job.to - job.from } else { 0 }
   claim if result is some(job) { job.to - job.from == @goal.games }
@@ -87,6 +89,7 @@ pub fn Checks.awaits_result(self) -> Bool { @playing_count > 0 }
 pub fn Checks.record(edit self, job: Job, wins: u32) {
   require @awaits_result() and wins <= @goal.games
   claim @games_spent() == (old self).games_spent() and identical(@lineup, old @lineup)
+  claim @terms == old @terms
 
   // It's judged on the check's wins alone.
   spec fresh = Trial { candidate: job.candidate, wins }
