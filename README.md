@@ -38,7 +38,28 @@ The last line says that after 3,439,616 games, #1301 went up to level 3, being a
 the 330 results at level 2. Leave out `--workers` to use every core. `--help` lists all the options.
 
 Keep the last level's trials long, as they are by default. If thousands of settings each play only a
-few dozen games, some land on the target by luck, and their margins don't show it.
+few dozen games, some land on the target by luck, and their margins don't show it. Or confirm them.
+
+## Round numbers, confirmed on fresh games
+A range may have a step, and `--within` says how many points from the target is near enough.
+```
+$ tmp/promote --gold 500..1000/50 --reinforcements 20..50/5 --timing 10..30/5 \
+    --within 1 --shortlist 2 --workers 1
+Tried 385 of 385 settings, and played 3,945,600 of 100,000,000 games.
+
+Shortlist for a win rate of 60% ± 1.0, confirmed on fresh games
+candidate  gold  reinforcements  timing  level    games    wins     win rate
+     #294   600              40      10      5  153,664  91,832  59.8% ± 0.3
+     #232   500              45      10      5  153,664  92,729  60.3% ± 0.3
+
+Confirmed 2 of 2 checked, in 307,328 games.
+…
+```
+After the search, the best settings each play a check of fresh games, until the shortlist is full.
+One is confirmed if its whole margin on those games alone is within that many points of the target.
+The checks are paid for from the budget. Each has 153,664 games for `--within 1`, and four times as
+many for half the points. If none is confirmed, you get the search's own shortlist, and the exit
+status is 3.
 
 ## Speed
 On four cores with AVX-512:
@@ -49,6 +70,7 @@ On four cores with AVX-512:
 | `--budget 2000000000` | 475,000 | 1.8 s | 4.5 MB |
 | `--budget 1000000000 --first-games 100 --factor 3 --levels 8 --history all` | 1.7 million | 1.0 s | 12 MB |
 | `--budget 15000000000` | 3.6 million | 13 s | 17 MB |
+| `--budget 15000000000 --within 0.1` | 3.6 million | 13 s | 20 MB |
 
 With only AVX2, the games take about three times as long. Far more workers than cores can make a
 search of short trials many times slower.
@@ -59,6 +81,8 @@ search of short trials many times slower.
 - A paused trial is packed into about 2 bytes, and a promotion into about 3. Only those near the edge
   of a level's best fraction are kept in exact order, at 8 bytes each (src/bands.stet). If most
   results tie, as with `--first-games 1`, that can be most of them.
+- To choose settings for checks, a level's paused trials are unpacked a 32nd at a time
+  (src/lineup.stet). No more checks are played at once than the shortlist has open places.
 
 ## What's proved
 The spec's three rules are proved of the scheduler that the command runs, with its packed trials, in
@@ -73,16 +97,26 @@ whatever order results come in, singly or in hands:
 - **Games played plus games assigned never exceed the budget.** The counts in that sum are those of
   the real results and the jobs that are out.
 
+So are the rules for checks, in whatever order their results come in:
+- **A setting is confirmed if and only if its whole margin lies within `--within` of the target,**
+  on the wins of its check alone. The claims define that without the code's own comparison.
+- **A check has none of the games that the search gave its setting, and no setting has two.** It has
+  the fewest games whose margin is at most a quarter of `--within`.
+- **The search and the checks together never exceed the budget.** The settings that are confirmed
+  and the checks that are out never outnumber the shortlist's places.
+
 These are proved too:
 - Whenever the rules allow a job, the scheduler gives one, at the highest level that it can. A level
   promotes its best candidate first.
 - When a worker trades its hand, each result is recorded once, for its own job, and it gets every job
   that the scheduler gave out. It goes without only if there's none, and is told to stop only if no
   result is still to come. If a worker is asleep, a wake-up is sent as soon as a job is left over,
-  or the last result is in. That it reaches every sleeper is only tested.
+  or the last result is in. That it reaches every sleeper is only tested. The same goes for checks,
+  though when one is due is only tested.
 - A level's promotions are read back just as they were made.
-- Every candidate's setting is inside your ranges, and no two candidates have the same one. The
-  skirmish is asked for each job's own setting and games, and its answer is passed on unchanged.
+- Every candidate's setting is inside your ranges and on their steps, and no two candidates have the
+  same one. The skirmish is asked for each job's own setting and games, and its answer is passed on
+  unchanged.
 - None of the skirmish's 16-bit sums wraps, apart from the dice, which are meant to.
 
 The proofs are about calls that return. They don't show that the program never panics, or that it
@@ -95,10 +129,14 @@ reports.
   model, and a script checks the promotions that real threads make.
 - That the skirmish plays the games that it's asked for, by the rules. It's compared with a plain
   version, and pausing a trial doesn't change its wins.
-- Reading the options, working out each level's games from them, and passing them to the search.
+- Which settings are checked and in what order, that a check begins right after a setting's last
+  game, and why checking ended. These are compared with a slow model that has one worker, and a
+  script checks that real threads give the same report.
+- Reading the options, working out each level's games and the games to hold back, and passing them
+  to the search and the checks.
 - Picking the shortlist, putting the levels' promotions in one order, and printing the report.
 
 ## What's checked at run time
 A search panics if a result is for a candidate that isn't playing, as a second result for one job
 would be, or has more wins than games. It also checks that each trial fits the band that it's packed
-into.
+into. The checks panic at a result with more wins than games, or one that comes when none is out.
