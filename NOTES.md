@@ -1,7 +1,11 @@
 # Notes
 
 ## Open questions
-None.
+1. Should `--current` take a setting that's outside the ranges, or off their steps? The ticket makes
+   it a candidate like any other, and rule 6 keeps every candidate inside them. So it's refused, as
+   `--current 825,40,20` is with `--gold 500..1000/50`, and `--current 2000,40,20` with the default
+   ranges. To allow it, rule 6 needs an exception, and you'd have to say whether such a setting may
+   be shortlisted, and whether it adds one to the count of settings.
 
 ## Rules that must always hold
 1. A candidate is promoted only while it ranks in its level's best fraction.
@@ -14,10 +18,12 @@ None.
 6. Every candidate is inside the designer's ranges and on their steps, and no setting is tried twice.
 7. A setting is called confirmed only if its whole margin lies within `--within` of the target, on
    games that had no part in choosing it for a check.
+8. Every search with `--current` tries that setting, however small the budget and however many
+   workers there are.
 
 ## Other rules
 - A result is better the nearer its win rate is to the target, from either side. A tie goes to the
-  candidate that was drawn first.
+  candidate with the lower number.
 - The best fraction is rounded down, so a level promotes nobody until it has `--factor` results.
 - A promotion isn't taken back when better results come in. Those are promoted too, so a level can
   end up promoting more than its fraction.
@@ -45,6 +51,17 @@ None.
 - A bad command line exits with status 2, even if its message can't be written to standard error.
   Any output that can't be written, the help included, exits with status 1, which outranks 3. A
   closed pipe, as after `| head`, ends it quietly with 141.
+
+### With `--current GOLD,REINFORCEMENTS,TIMING`
+- It's three whole numbers, with commas and no spaces, each inside its range and on its steps.
+  Anything else is refused with status 2, and a message that names `--current`.
+- That setting is candidate #1, so it wins ties. It's paid for, counted, promoted, shortlisted and
+  checked like any other.
+- The others follow from #2, in the order that they'd be drawn without it. The draw passes over the
+  current setting, with no gap in the numbers, and the count of settings is the same.
+- The report has a "Current setting" section just before Levels, whether or not it's on the
+  shortlist. That gives the search's result at the last level that it finished, and never a check's.
+  The advice, the default history and the exit status follow the shortlist alone.
 
 ### With `--within POINTS`
 - POINTS is from 0.1 to 50, with one decimal at most. Comparisons with it are exact. A check has the
