@@ -34,6 +34,18 @@ pub fn nth(position: u32, count: u32, seed: u64) -> u32 {
   }
 }
 
+// Returns the position that has this number, by walking `nth`'s passes backward.
+pub fn position_of(number: u32, count: u32, seed: u64) -> u32 {
+  require number < count
+  claim result < count and nth(result, count, seed) == number
+
+  width = (count - 1).bit_width()
+  var position = undo_pass(number, width, seed)
+  while position >= count { position = undo_pass(position, width, seed) }
+  if nth(u32(position), count, seed) != number { panic("a shuffle wasn't undone") }
+  u32(position)
+}
+
 // No number comes up twice.
 pub proof fn never_repeats(a: u32, b: u32, count: u32, seed: u64) {
   require a < count and b < count and a != b
@@ -77,4 +89,26 @@ inline fn fold(number: u64, width: Width) -> u64 {
   claim if number < 1 << width { result < 1 << width }
 
   number ^ (number >> (width / 2 + 1))
+}
+
+// A fold undoes itself.
+fn undo_pass(number: u64, width: Width, seed: u64) -> u64 {
+  var mixed = number
+  for done in reverse 0..rounds {
+    mixed = undo_scatter(fold(mixed, width), mix.nth(seed, u64(done + 1)), width)
+  }
+
+  mixed
+}
+
+fn undo_scatter(number: u64, key: u64, width: Width) -> u64 {
+  ((number -% (key >> 32)) *% reciprocal(key | 1)) & ((u64(1) << width) - 1)
+}
+
+// Returns what an odd number has to be multiplied by to wrap around to 1. The number itself has the
+// low 3 bits right, and each step of Newton's method doubles that.
+fn reciprocal(odd: u64) -> u64 {
+  var guess = odd
+  for _ in 0..5 { guess = guess *% (2 -% odd *% guess) }
+  guess
 }
