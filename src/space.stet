@@ -34,7 +34,7 @@ fn Range.count(self) -> Int { (@high - @low) / @step + 1 }
 
 fn Range.nth(self, position: Int) -> Int { @low + position * @step }
 
-spec fn Range.position_of(self, value: Int) -> Int { (value - @low) / @step }
+fn Range.position_of(self, value: Int) -> Int { (value - @low) / @step }
 
 pub type GoldRange = Range
   where 0 <= it.low and it.high <= skirmish.max_gold, "has to be within 0..10000"
@@ -54,8 +54,10 @@ pub type Space {
   golds: Count,
   armies: Count,
   turns: Count,
+  lead: u32 = 0,  // The setting at this position in the shuffle goes first.
 }
   claim @golds == @gold.count() and @armies == @reinforcements.count() and @turns == @timing.count()
+  claim @lead < @golds * @armies * @turns
 
 type Count = Int where 1 <= it <= skirmish.max_gold + 1
 
@@ -85,7 +87,17 @@ pub fn Space.setting(self, candidate: u32) -> Setting {
   claim @reinforcements.has(result.reinforcements)
   claim @timing.has(result.timing)
 
-  @setting_at(Int(shuffle.nth(candidate, @setting_count(), @seed)))
+  @setting_at(Int(shuffle.nth(@position(candidate), @setting_count(), @seed)))
+}
+
+// Makes this setting the first candidate. The others follow in the shuffle's order.
+pub fn Space.led_by(self, first: Setting) -> Space {
+  require @gold.has(first.gold)
+  require @reinforcements.has(first.reinforcements)
+  require @timing.has(first.timing)
+  claim result.setting(0) == first
+
+  Space { ..self, lead: shuffle.position_of(u32(@index_of(first)), @setting_count(), @seed) }
 }
 
 // No setting is tried twice.
@@ -93,7 +105,12 @@ pub proof fn settings_differ(space: Space, a: u32, b: u32) {
   require a < space.setting_count() and b < space.setting_count() and a != b
   claim space.setting(a) != space.setting(b)
 
-  shuffle.never_repeats(a, b, space.setting_count(), space.seed)
+  shuffle.never_repeats(space.position(a), space.position(b), space.setting_count(), space.seed)
+}
+
+// Where a candidate is in the shuffle. Those that the lead overtook have each moved back by one.
+inline fn Space.position(self, candidate: u32) -> u32 {
+  if candidate > @lead { candidate } else if candidate == 0 { @lead } else { candidate - 1 }
 }
 
 // The settings before they're shuffled.
@@ -109,7 +126,7 @@ inline fn Space.setting_at(self, index: Size) -> Setting {
   }
 }
 
-spec fn Space.index_of(self, setting: Setting) -> Int {
+fn Space.index_of(self, setting: Setting) -> Int {
   rest = @timing.position_of(setting.timing) * @armies
     + @reinforcements.position_of(setting.reinforcements)
   rest * @golds + @gold.position_of(setting.gold)

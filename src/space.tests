@@ -92,3 +92,30 @@ test "the first candidates are spread over all three ranges" {
 }
 
 test "another seed gives another order" { expect widest(1).setting(0) != widest(2).setting(0) }
+
+fn all_settings(space: Space) -> List<Setting> {
+  List.filled_by(space.setting_count(), i => space.setting(u32(i)))
+}
+
+test "a setting that leads is taken out of the draw, and the rest keep their order" (
+  widths: [Width; 3],
+  steps: [Step; 3],
+  seed: u64,
+  pick: u16,
+) {
+  space = Space.new(
+    Range { low: 101, high: 100 + widths[0], step: steps[0] },
+    Range { low: 0, high: widths[1] - 1, step: steps[1] },
+    Range { low: 61 - widths[2], high: 60, step: steps[2] },
+    seed,
+  )
+
+  drawn = all_settings(space)
+  for first in [drawn[0], drawn[pick % drawn.size], drawn[drawn.size - 1]] {
+    expect all_settings(space.led_by(first)) == [first] + drawn.filter(other => other != first)
+  }
+}
+
+test "any setting can lead the widest ranges" (first: Setting, seed: u64) {
+  expect widest(seed).led_by(first).setting(0) == first
+}
