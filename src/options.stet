@@ -3,6 +3,7 @@ import cli
 import ./checks { Terms }
 import ./ranking { Factor, Percent }
 import ./scheduler { LevelGames, Plan }
+import ./skirmish { Setting }
 import ./space { GoldRange, Range, ReinforcementsRange, Space, TimingRange }
 import ./tolerance { Tolerance }
 import ./workers { WorkerCount }
@@ -17,10 +18,13 @@ pub type History = shortlist | all
 // With --within, the best settings then play a check of fresh games, paid for from the budget.
 // Only those whose whole margin is within POINTS of the target are confirmed and listed.
 // If there are none, it lists the search's own shortlist, and exits with status 3.
+// The setting that --current gives, as in 800,40,20, is tried first, as candidate #1.
+// It has to be inside the ranges, and on their steps.
 pub data Options {
   gold: GoldRange = Range { low: 0, high: 1500 },  // the bot's starting gold
   reinforcements: ReinforcementsRange = Range { low: 0, high: 60 },  // soldiers who come to its aid
   timing: TimingRange = Range { low: 1, high: 60 },  // the turn on which they arrive
+  current: Setting?,  // the setting that the mission has now
   target: Percent = 60,  // how often the bot should win
   within: Tolerance?,  // how near the target is near enough (0.1 to 50, with one decimal at most)
   budget: Positive = 100_000_000,  // the most games to play in all
@@ -31,19 +35,32 @@ pub data Options {
   history: History = :shortlist,  // whose promotions to print
   workers: WorkerCount?,  // how many trials to run at once (default: one for each core)
   seed: u64 = 1,  // decides the dice, and the order of the candidates
-} where first_games <= budget, "--budget is less than --first-games, so no trial could be run"
+}
+  where first_games <= budget, "--budget is less than --first-games, so no trial could be run",
+    if current is some(setting) { gold.has(setting.gold) },
+    "--current has to be inside the range of --gold, and on its steps",
+    if current is some(setting) { reinforcements.has(setting.reinforcements) },
+    "--current has to be inside the range of --reinforcements, and on its steps",
+    if current is some(setting) { timing.has(setting.timing) },
+    "--current has to be inside the range of --timing, and on its steps"
 
 pub Options is cli.Cli {
   gold as "--gold RANGE",
   reinforcements as "--reinforcements RANGE",
   timing as "--timing RANGE",
+  current as "--current GOLD,REINFORCEMENTS,TIMING",
   target as "--target PERCENT",
   within as "--within POINTS",
   budget as "--budget GAMES",
   history as "--history"
 }
 
-pub fn Options.space(self) -> Space { Space.new(@gold, @reinforcements, @timing, @seed) }
+pub fn Options.space(self) -> Space {
+  claim if @current is some(setting) { result.setting(0) == setting }
+
+  space = Space.new(@gold, @reinforcements, @timing, @seed)
+  if @current is some(setting) { space.led_by(setting) } else { space }
+}
 
 pub fn Options.plan(self) -> Plan {
   claim if succeeds {

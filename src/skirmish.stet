@@ -20,6 +20,23 @@ pub type Turn = Int where 1 <= it <= last_turn
 // The reinforcements join the garrison on the turn that `timing` gives.
 pub data Setting { gold: Gold, reinforcements: Reinforcements, timing: Turn }
 
+pub Setting is Shown {
+  fn text(self) -> Text { "{@gold},{@reinforcements},{@timing}" }
+}
+
+pub Setting is FromText {
+  misfit = "has to be three whole numbers within 0..10000, 0..500 and 1..60, with commas and no spaces, as in 800,40,20"
+
+  fn read(text: Str) -> Setting? {
+    [gold, reinforcements, timing] = text.split(',').list() else return none
+    Setting {
+      gold: try Gold.of(try gold.to_int()),
+      reinforcements: try Reinforcements.of(try reinforcements.to_int()),
+      timing: try Turn.of(try timing.to_int()),
+    }
+  }
+}
+
 // The games of a setting that are numbered `from..to`.
 pub data Run { setting: Setting, from: u32, to: u32 } where from <= to
 

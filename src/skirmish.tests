@@ -146,3 +146,16 @@ test "no two settings or seeds share their dice" {
 
   expect keys.size == 4096
 }
+
+test "a setting is three whole numbers within the limits, with commas and no spaces" {
+  expect Setting.read("0,0,1") == Setting { gold: 0, reinforcements: 0, timing: 1 }
+  expect Setting.read("10000,500,60") == Setting { gold: 10_000, reinforcements: 500, timing: 60 }
+  expect Setting.read(each("", "8", "8,4", "8,4,", ",4,2", "8,4,2,", "8,4,2,1", "1,000,4,2"))
+    is none
+  expect Setting.read(each("8, 4,2", "8,4,2 ", "8 4 2", "8,4,2.0", "8e1,4,2", "8..9,4,2")) is none
+  expect Setting.read(each("-1,4,2", "10001,4,2", "8,-1,2", "8,501,2", "8,4,0", "8,4,61")) is none
+}
+
+test "a setting reads back as it was written" (original: Setting) {
+  expect Setting.read("{original}") == original
+}
