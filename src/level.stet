@@ -258,6 +258,9 @@ pub fn Level.best_paused(self, count: Int, after: Trial? = none) -> List<Trial> 
 
 pub fn Level.paused_trials(self) -> List<Trial> { @best_paused(Int.max_value()) }
 
+// Returns the candidate's result, if it has gone no further than this level.
+pub fn Level.find_paused(self, candidate: u32) -> Trial? { @paused.find(candidate) }
+
 // A candidate that's paused has just that one result here, and hasn't been promoted.
 pub proof fn paused_is_final(level: Level, trial: Trial) {
   require level.is_paused(trial)

@@ -9,6 +9,13 @@ const confirmed_report: [u8] = embed "golden/confirmed.txt"
 const none_left_report: [u8] = embed "golden/none_left.txt"
 const none_confirmed_report: [u8] = embed "golden/none_confirmed.txt"
 const out_of_budget_report: [u8] = embed "golden/out_of_budget.txt"
+const current_unlisted_report: [u8] = embed "golden/current_unlisted.txt"
+const current_listed_report: [u8] = embed "golden/current_listed.txt"
+const current_alone_report: [u8] = embed "golden/current_alone.txt"
+const current_history_report: [u8] = embed "golden/current_history.txt"
+const current_confirmed_report: [u8] = embed "golden/current_confirmed.txt"
+const current_unconfirmed_report: [u8] = embed "golden/current_unconfirmed.txt"
+const plain_ranges = "--gold 500..1000 --reinforcements 20..50 --timing 10..30"
 const round_ranges = "--gold 500..1000/50 --reinforcements 20..50/5 --timing 10..30/5"
 const bad_points = "has to be from 0.1 to 50, with one decimal at most"
 const bad_setting = "has to be three whole numbers within 0..10000, 0..500 and 1..60, with commas and no spaces, as in 800,40,20"
@@ -148,6 +155,66 @@ test "the current setting is #1, and isn't drawn again" with scenarios {
     rows = table_rows(output, "Shortlist")
     expect rows.any(row => row[..4] == ["#1", "750", "40", "20"])
     expect Set.of(rows.map(row => row[1..4].join(","))).size == 6
+  })
+}
+
+test "the current setting is shown though it isn't on the shortlist" with scenarios {
+  with_tool(() => {
+    search = "{plain_ranges} --budget 1000000 --levels 3 --shortlist 2"
+    expect run_command("{search} --current 800,40,20 --workers 1")
+      == CommandResult { stdout: current_unlisted_report.utf8_lossy() }
+  })
+}
+
+test "the current setting can be promoted and shortlisted" with scenarios {
+  with_tool(() => {
+    search = "{plain_ranges} --budget 500000 --levels 3 --shortlist 3 --seed 3"
+    expect run_command("{search} --current 798,39,22 --workers 1")
+      == CommandResult { stdout: current_listed_report.utf8_lossy() }
+  })
+}
+
+test "a budget for one trial goes to the current setting" with scenarios {
+  with_tool(() => {
+    expect run_command("--current 0,0,1 --budget 1024 --workers {each(1, 3, 8)}")
+      == CommandResult { stdout: current_alone_report.utf8_lossy() }
+  })
+}
+
+test "the whole history has the current setting's promotions" with scenarios {
+  with_tool(() => {
+    search =
+      "--budget 1500 --first-games 100 --factor 2 --levels 3 --shortlist 2 --history all --seed 7"
+    expect run_command("{search} --current 700,30,15 --workers 1")
+      == CommandResult { stdout: current_history_report.utf8_lossy() }
+  })
+}
+
+test "a current setting that was checked still shows the search's result" with scenarios {
+  with_tool(() => {
+    search = "{round_ranges} --within 2 --budget 300000 --levels 3 --shortlist 2"
+    expect run_command("{search} --current 600,40,10 --workers 1")
+      == CommandResult { stdout: current_confirmed_report.utf8_lossy() }
+  })
+}
+
+test "with the current setting and none confirmed, the status is 3" with scenarios {
+  with_tool(() => {
+    search = "--gold 0..200 --reinforcements 0..10 --within 5 --budget 50000 --shortlist 1"
+    expect run_command("{search} --current 200,10,60 --workers 1")
+      == CommandResult { exit_code: 3, stdout: current_unconfirmed_report.utf8_lossy() }
+  })
+}
+
+test "with several workers, the current setting is shown at its last level" with scenarios {
+  with_tool(() => {
+    setting = Setting { gold: each(0, 700, 798), reinforcements: 39, timing: 22 }
+    output = run_command("{small_search} --current {setting} --history all --workers 3").stdout
+    level = 1 + table_rows(output, "Promotions").count(row => row[1] == "#1")
+    games = [16, 64, 256][level - 1]
+    wins = skirmish.count_wins([Run { setting, from: 0, to: u32(games) }], 1)[0]
+    expect table_rows(output, "Current setting").map(row => row[..7].join(","))
+      == ["#1,{setting},{level},{games},{wins}"]
   })
 }
 

@@ -19,7 +19,7 @@ pub type History = shortlist | all
 // Only those whose whole margin is within POINTS of the target are confirmed and listed.
 // If there are none, it lists the search's own shortlist, and exits with status 3.
 // The setting that --current gives, as in 800,40,20, is tried first, as candidate #1.
-// It has to be inside the ranges, and on their steps.
+// It has to be inside the ranges, and on their steps. The report says how it did.
 pub data Options {
   gold: GoldRange = Range { low: 0, high: 1500 },  // the bot's starting gold
   reinforcements: ReinforcementsRange = Range { low: 0, high: 60 },  // soldiers who come to its aid

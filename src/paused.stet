@@ -132,6 +132,28 @@ pub fn Paused.best(self, count: Int, after: Trial? = none) -> List<Trial> {
   best.into_list()
 }
 
+// Returns the candidate's trial, if it's here. Nothing is unpacked to find it.
+pub fn Paused.find(self, candidate: u32) -> Trial? {
+  for band in @bands {
+    if band.find(candidate) is some(trial) { return trial }
+  }
+
+  none
+}
+
+fn Band.find(self, candidate: u32) -> Trial? {
+  for trial in @ordered.unordered() {
+    if trial.candidate == candidate { return trial }
+  }
+
+  var cursor = Cursor {}
+  while @packed.next(edit cursor) is some(trial) {
+    if trial.candidate == candidate { return trial }
+  }
+
+  none
+}
+
 pub spec fn follows(trial: Trial, after: Trial?, goal: Goal) -> Bool {
   if after is some(passed) { is_better(passed, trial, goal) } else { true }
 }

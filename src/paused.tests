@@ -19,6 +19,10 @@ test "it agrees with a sorted list" (steps: List<Step>) {
       :peek => { expect paused.peek() == sorted.first() }
     }
 
+    for candidate in [u32(0), u32(i) ^ 5] {
+      expect paused.find(candidate) == sorted.first_where(each => each.candidate == candidate)
+    }
+
     for count in [2, steps.size] {
       expect paused.best(count).sorted_by(each => each.candidate)
         == sorted.first_items(count).sorted_by(each => each.candidate)

@@ -36,3 +36,14 @@ pub fn pick(levels: [Level], size: Int) -> List<Entry> {
   entries.truncate(size)
   entries
 }
+
+// Returns a candidate's entry, however it ranks, or none if it's playing or hasn't been tried.
+pub fn entry_of(levels: [Level], candidate: u32) -> Entry? {
+  for number, level in reverse levels {
+    if level.find_paused(candidate) is some(trial) {
+      return Entry { trial, level: number, goal: level.goal }
+    }
+  }
+
+  none
+}

@@ -1,0 +1,22 @@
+Tried 1 of 5,493,660 settings, and played 1,024 of 1,024 games.
+
+Shortlist for a win rate of 60%
+candidate  gold  reinforcements  timing  level  games  wins    win rate
+       #1     0               0       1      1  1,024     0  0.0% ± 3.1
+
+None of these is on target, and the first is too hard. Try other ranges, or a larger --budget.
+
+Current setting
+candidate  gold  reinforcements  timing  level  games  wins    win rate
+       #1     0               0       1      1  1,024     0  0.0% ± 3.1
+
+Levels
+level  games each  candidates  promoted  new games
+    1       1,024           1         0      1,024
+    2       4,096           0         0          0
+    3      16,384           0         0          0
+    4      65,536           0         0          0
+    5     262,144           0         0          0
+
+Promotions of the shortlist (--history all shows the rest)
+None.
