@@ -253,6 +253,9 @@ table Mistake    | arguments: Str                       | message: Str {
   long_check     | "--first-games 4294813632 --levels 1 --budget 9000000000 --within 1" | "a trial and its check can't be over 4,294,967,295 games, so lower --first-games, --factor or --levels, or raise --within"
   two_numbers    | "--current 800,40"                   | "--current {bad_setting}"
   half_turn      | "--current 800,40,2.5"               | "--current {bad_setting}"
+  spaces         | "--current 800, 40, 20"              | "--current {bad_setting}"
+  no_commas      | "--current=800 40 20"                | "--current {bad_setting}"
+  stray_word     | "--current 800,40,20 fast"           | "it doesn't take any operands"
   outside_gold   | "--current 1501,40,20"               | "--current has to be inside the range of --gold, and on its steps"
   outside_army   | "--current 800,19,20 {round_ranges}" | "--current has to be inside the range of --reinforcements, and on its steps"
   between_steps  | "--current 800,40,21 {round_ranges}" | "--current has to be inside the range of --timing, and on its steps"

@@ -24,8 +24,10 @@ pub Setting is Shown {
   fn text(self) -> Text { "{@gold},{@reinforcements},{@timing}" }
 }
 
+pub const bad_setting: Literal = "has to be three whole numbers within 0..10000, 0..500 and 1..60, with commas and no spaces, as in 800,40,20"
+
 pub Setting is FromText {
-  misfit = "has to be three whole numbers within 0..10000, 0..500 and 1..60, with commas and no spaces, as in 800,40,20"
+  misfit = bad_setting
 
   fn read(text: Str) -> Setting? {
     [gold, reinforcements, timing] = text.split(',').list() else return none
