@@ -66,6 +66,10 @@ pub spec fn Level.is_playing(self, trial: Trial) -> Bool { @seats.has(trial) }
 
 pub spec fn Level.is_paused(self, trial: Trial) -> Bool { @paused.trials.has(trial) }
 
+pub spec fn Level.has_paused(self, candidate: u32) -> Bool {
+  times_in(@paused.trials, candidate) > 0
+}
+
 pub spec fn Level.is_paused_with(self, candidate: u32, wins: Int) -> Bool {
   any trial in @paused.trials { trial.candidate == candidate and trial.wins == wins }
 }
@@ -259,7 +263,12 @@ pub fn Level.best_paused(self, count: Int, after: Trial? = none) -> List<Trial> 
 pub fn Level.paused_trials(self) -> List<Trial> { @best_paused(Int.max_value()) }
 
 // Returns the candidate's result, if it has gone no further than this level.
-pub fn Level.find_paused(self, candidate: u32) -> Trial? { @paused.find(candidate) }
+pub fn Level.find_paused(self, candidate: u32) -> Trial? {
+  claim (result is not none) == @has_paused(candidate)
+  claim if result is some(trial) { @is_paused(trial) and trial.candidate == candidate }
+
+  @paused.find(candidate)
+}
 
 // A candidate that's paused has just that one result here, and hasn't been promoted.
 pub proof fn paused_is_final(level: Level, trial: Trial) {

@@ -97,7 +97,7 @@ fn print_outcome(search: Scheduler, checks: read Checks?, options: Options) {
       if checks is some(done) { report.checks_line(done) } else { report.advice(search, entries) }
     )
     if options.current is not none {
-      current = shortlist.entry_of(search.levels, 0) else panic("every search tries candidate #1")
+      current = shortlist.entry_of(search, 0) else panic("every search tries candidate #1")
       add("\nCurrent setting\n")
       add(report.shortlist_table([current], space))
     }

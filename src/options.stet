@@ -70,6 +70,9 @@ pub fn Options.plan(self) -> Plan {
       and result.candidate_count == @space().setting_count()
   }
 
+  // Even the smallest budget that's accepted leaves the search enough for candidate #1.
+  claim if succeeds { result.allows_a_trial() }
+
   level_games = @level_games() else fail cli.invalid(
     "promote",
     "a trial can't be over 4,294,967,295 games, so lower --first-games, --factor or --levels",

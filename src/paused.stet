@@ -134,21 +134,39 @@ pub fn Paused.best(self, count: Int, after: Trial? = none) -> List<Trial> {
 
 // Returns the candidate's trial, if it's here. Nothing is unpacked to find it.
 pub fn Paused.find(self, candidate: u32) -> Trial? {
-  for band in @bands {
+  claim is_search_result(result, @trials, candidate)
+
+  for number, band in @bands {
+    invariant every trial in @trials {
+      if band_of(trial, @goal) < number { trial.candidate != candidate }
+    }
+
     if band.find(candidate) is some(trial) { return trial }
   }
 
   none
 }
 
+spec fn is_search_result(found: Trial?, trials: [Trial], candidate: u32) -> Bool {
+  if found is some(trial) { return trials.has(trial) and trial.candidate == candidate }
+  every trial in trials { trial.candidate != candidate }
+}
+
 fn Band.find(self, candidate: u32) -> Trial? {
+  claim is_search_result(result, @trials(), candidate)
+
   for trial in @ordered.unordered() {
     if trial.candidate == candidate { return trial }
   }
 
   var cursor = Cursor {}
+  spec var passed = 0
   while @packed.next(edit cursor) is some(trial) {
+    invariant @packed.is_at(cursor, passed) and 0 <= passed <= @packed.count
+    invariant every i in 0..passed { @packed.added[i].candidate != candidate }
+
     if trial.candidate == candidate { return trial }
+    spec passed += 1
   }
 
   none

@@ -11,6 +11,10 @@ pub data Plan {
   candidate_count: u32,
 } where budget >= 0
 
+pub spec fn Plan.allows_a_trial(self) -> Bool {
+  @candidate_count > 0 and @level_games[0] <= @budget
+}
+
 // How many games a candidate has played in all by the end of each level.
 pub type LevelGames = List<u32>
   where it.size > 0, it[0] > 0, every i in 1..it.size { it[i - 1] < it[i] }
@@ -41,6 +45,9 @@ pub type Scheduler {
       @levels[i].times_entered(candidate) == @levels[i - 1].times_promoted(candidate)
     }
   }
+
+  // Nobody is promoted from the last level.
+  claim @levels[@levels.size - 1].promoted.made == []
 
   // A candidate begins with no wins, and enters each later level with just those that it left the
   // one below with.
@@ -132,6 +139,41 @@ pub proof fn paused_went_no_higher(scheduler: Scheduler, trial: Trial, level: Si
 
   paused_is_final(scheduler.levels[level], trial)
   if level < higher - 1 { paused_went_no_higher(scheduler, trial, level, higher - 1) }
+}
+
+// A search that could afford one trial doesn't end without a result for its first candidate.
+pub proof fn first_candidate_is_tried(scheduler: Scheduler, plan: Plan) {
+  require scheduler.follows(plan) and plan.allows_a_trial()
+  require not scheduler.allows_job() and not scheduler.has_job_out()
+  claim any level in scheduler.levels { level.has_paused(0) }
+
+  prove not scheduler.allows_job_at(0)
+  prove if scheduler.started == 0 { scheduler.spent == 0 } by {
+    nobody_entered(scheduler, scheduler.levels.size - 1)
+    prove every level in scheduler.levels { level.games_spent() == 0 }
+  }
+
+  entrant_ends_paused(scheduler, 0, 0)
+}
+
+proof fn nobody_entered(scheduler: Scheduler, highest: Size) {
+  require scheduler.started == 0 and highest < scheduler.levels.size
+  claim every i in 0..highest + 1 { scheduler.levels[i].entrants.size == 0 }
+
+  if highest > 0 { nobody_entered(scheduler, highest - 1) }
+  level = scheduler.levels[highest]
+  if level.entrants.size > 0 { prove level.times_entered(level.entrants[0].candidate) > 0 }
+}
+
+proof fn entrant_ends_paused(scheduler: Scheduler, candidate: u32, level: Size) {
+  require level < scheduler.levels.size and scheduler.levels[level].times_entered(candidate) > 0
+  require not scheduler.has_job_out()
+  claim any last in scheduler.levels { last.has_paused(candidate) }
+  decreases scheduler.levels.size - level
+
+  if not scheduler.levels[level].has_paused(candidate) {
+    entrant_ends_paused(scheduler, candidate, level + 1)
+  }
 }
 
 // Whether the search gave the candidate no game that's numbered `from` or later.

@@ -4,6 +4,7 @@
 // early, when it had few rivals.
 import ./level { Level }
 import ./ranking { Goal, Trial }
+import ./scheduler { Scheduler, paused_went_no_higher }
 
 // A candidate's result at the last level that it finished.
 pub data Entry { trial: Trial, level: Size, goal: Goal }
@@ -38,9 +39,29 @@ pub fn pick(levels: [Level], size: Int) -> List<Entry> {
 }
 
 // Returns a candidate's entry, however it ranks, or none if it's playing or hasn't been tried.
-pub fn entry_of(levels: [Level], candidate: u32) -> Entry? {
-  for number, level in reverse levels {
+pub fn entry_of(search: Scheduler, candidate: u32) -> Entry? {
+  claim (result is not none) == any level in search.levels { level.has_paused(candidate) }
+  claim if result is some(entry) {
+    entry.trial.candidate == candidate
+      and search.levels[entry.level].is_paused(entry.trial)
+      and entry.goal == search.levels[entry.level].goal
+  }
+
+  // It's never a result that the candidate has since gone on from.
+  claim if result is some(entry) {
+    every higher in entry.level + 1..search.levels.size {
+      search.levels[higher].times_entered(candidate) == 0
+    }
+  }
+
+  for number, level in search.levels {
     if level.find_paused(candidate) is some(trial) {
+      prove every higher in number + 1..search.levels.size {
+        search.levels[higher].times_entered(candidate) == 0
+      } by {
+        paused_went_no_higher(search, trial, number, higher)
+      }
+
       return Entry { trial, level: number, goal: level.goal }
     }
   }
