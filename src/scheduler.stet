@@ -147,7 +147,6 @@ pub proof fn first_candidate_is_tried(scheduler: Scheduler, plan: Plan) {
   require not scheduler.allows_job() and not scheduler.has_job_out()
   claim any level in scheduler.levels { level.has_paused(0) }
 
-  prove not scheduler.allows_job_at(0)
   prove if scheduler.started == 0 { scheduler.spent == 0 } by {
     nobody_entered(scheduler, scheduler.levels.size - 1)
     prove every level in scheduler.levels { level.games_spent() == 0 }
