@@ -40,6 +40,24 @@ the 330 results at level 2. Leave out `--workers` to use every core. `--help` li
 Keep the last level's trials long, as they are by default. If thousands of settings each play only a
 few dozen games, some land on the target by luck, and their margins don't show it. Or confirm them.
 
+## How the current setting compares
+If the mission already has a setting, give it as `--current GOLD,REINFORCEMENTS,TIMING`.
+```
+$ tmp/promote --gold 500..1000 --reinforcements 20..50 --timing 10..30 --current 800,40,20 \
+    --budget 1000000 --levels 3 --shortlist 2 --workers 1
+…
+Current setting
+candidate  gold  reinforcements  timing  level  games   wins     win rate
+       #1   800              40      20      2  4,096  2,770  67.6% ± 1.5
+…
+```
+It's tried first, as candidate #1, and is paid for, promoted, shortlisted and checked like any other.
+This section is there whether or not it made the shortlist. It gives the search's result at the last
+level that the setting finished, even if `--within` checked it afterwards.
+
+Like every candidate, it has to be inside the ranges and on their steps, or the command is refused.
+So if your mission has more than 1,500 gold or 60 reinforcements, widen the default ranges.
+
 ## Round numbers, confirmed on fresh games
 A range may have a step, and `--within` says how many points from the target is near enough.
 ```
@@ -117,6 +135,9 @@ These are proved too:
 - Every candidate's setting is inside your ranges and on their steps, and no two candidates have the
   same one. The skirmish is asked for each job's own setting and games, and its answer is passed on
   unchanged.
+- Any budget that's accepted leaves the search enough for one trial, and a search that has no job
+  left or out has a result for candidate #1. The result that's looked up for `--current` is that
+  candidate's, from the last level that it entered.
 - None of the skirmish's 16-bit sums wraps, apart from the dice, which are meant to.
 
 The proofs are about calls that return. They don't show that the program never panics, or that it
@@ -132,6 +153,7 @@ reports.
 - Which settings are checked and in what order, that a check begins right after a setting's last
   game, and why checking ended. These are compared with a slow model that has one worker, and a
   script checks that real threads give the same report.
+- That the other candidates keep their order behind the current setting.
 - Reading the options, working out each level's games and the games to hold back, and passing them
   to the search and the checks.
 - Picking the shortlist, putting the levels' promotions in one order, and printing the report.
@@ -140,3 +162,6 @@ reports.
 A search panics if a result is for a candidate that isn't playing, as a second result for one job
 would be, or has more wins than games. It also checks that each trial fits the band that it's packed
 into. The checks panic at a result with more wins than games, or one that comes when none is out.
+
+With `--current`, candidate #1 is that setting. Its place in the draw is found by undoing the
+shuffle, and that answer is checked on every run, with a panic if it's wrong.
