@@ -79,6 +79,9 @@ The checks are paid for from the budget. Each has 153,664 games for `--within 1`
 many for half the points. If none is confirmed, you get the search's own shortlist, and the exit
 status is 3.
 
+A margin is right about 95 times in 100. So if only a few of hundreds of checks pass, as in
+"Confirmed 5 of 1,750 checked", those may have passed by luck, and lie just outside.
+
 ## Speed
 On four cores with AVX-512:
 
@@ -103,65 +106,68 @@ search of short trials many times slower.
   (src/lineup.stet). No more checks are played at once than the shortlist has open places.
 
 ## What's proved
-The spec's three rules are proved of the scheduler that the command runs, with its packed trials, in
-whatever order results come in, singly or in hands:
+These rules hold in whatever order the workers' results come in. First, the spec's three:
 - **A candidate is promoted only while it ranks in its level's best fraction, and only once from
-  that level.** It's ranked against all the results that have been handed in. The better of two is
-  the nearer to the target, which the claims define without the code's own comparison.
+  that level.** It's ranked against all of that level's results that have been handed in, and the
+  nearer to the target is the better.
 - **A promotion carries on from the games already played, and never counts one twice.** A candidate
-  enters each level at most once, with just the wins that it left the level below with, and its new
-  wins are added to those. Each job is exactly one level's games, which begin where those of the
-  level below end. No trial has more wins than games.
-- **Games played plus games assigned never exceed the budget.** The counts in that sum are those of
-  the real results and the jobs that are out.
+  enters each level at most once, and keeps its wins. It's given just that level's games, which
+  begin where those of the level below end. No trial has more wins than games.
+- **Games played plus games assigned never exceed the budget.**
 
-So are the rules for checks, in whatever order their results come in:
-- **A setting is confirmed if and only if its whole margin lies within `--within` of the target,**
-  on the wins of its check alone. The claims define that without the code's own comparison.
-- **A check has none of the games that the search gave its setting, and no setting has two.** It has
-  the fewest games whose margin is at most a quarter of `--within`.
-- **The search and the checks together never exceed the budget.** The settings that are confirmed
-  and the checks that are out never outnumber the shortlist's places.
+With `--within`:
+- **A setting that plays a check is confirmed if and only if its whole margin lies within `--within`
+  of the target,** on that check's games alone. Its true win rate may still be outside, by luck.
+- **A check has none of the games that the search gave its setting, and no setting has two checks.**
+  A check has the fewest games whose margin is at most a quarter of `--within`.
+- **The search and the checks together never exceed the budget.**
+- No more checks are played at once than the shortlist has open places.
 
-These are proved too:
-- Whenever the rules allow a job, the scheduler gives one, at the highest level that it can. A level
-  promotes its best candidate first.
-- When a worker trades its hand, each result is recorded once, for its own job, and it gets every job
-  that the scheduler gave out. It goes without only if there's none, and is told to stop only if no
-  result is still to come. If a worker is asleep, a wake-up is sent as soon as a job is left over,
-  or the last result is in. That it reaches every sleeper is only tested. The same goes for checks,
-  though when one is due is only tested.
-- A level's promotions are read back just as they were made.
-- Every candidate's setting is inside your ranges and on their steps, and no two candidates have the
-  same one. The skirmish is asked for each job's own setting and games, and its answer is passed on
-  unchanged.
-- Any budget that's accepted leaves the search enough for one trial, and a search that has no job
-  left or out has a result for candidate #1. The result that's looked up for `--current` is that
-  candidate's, from the last level that it entered.
-- None of the skirmish's 16-bit sums wraps, apart from the dice, which are meant to.
+With `--current`:
+- Any budget that's accepted leaves the search enough for one trial, and a search that runs to its
+  end has a result for candidate #1. That #1 is your setting is checked on every run (see below).
+- Looking up a candidate gives its result at the last level that it reached. That the "Current
+  setting" section looks up #1 is only tested.
 
-The proofs are about calls that return. They don't show that the program never panics, or that it
-ends. They take Stet's lock, heaps and varints on trust, and they believe the wins that a worker
-reports.
+In every search:
+- Every candidate's setting is inside the search's ranges and on their steps, and no two candidates
+  have the same one.
+- A worker that asks for a trial gets one whenever the rules allow it, at the highest level
+  possible. A level promotes its best candidate first.
+- Each result that a worker hands in is recorded once, for the right trial or check, and every trial
+  or check that's assigned goes to the worker that asked.
+- A worker is told to stop only if there's nothing to play, and no result is still to come. If one
+  is waiting, a wake-up is sent as soon as there's work to spare, or the last result is in.
+- The skirmish is asked to play each trial's or check's own setting and games, and its count of wins
+  is passed on unchanged.
+- None of the skirmish's sums wraps around, apart from the dice, which are meant to.
+- Each level's promotions are read back for the history just as they were made.
+
+The proofs stop short of both ends of the command. That the search and the checks get the ranges,
+target and budget that you typed, and that the report shows what they found, is only tested. Nor is
+it proved that the program never panics, or that it ends. The proofs trust Stet's own libraries, and
+believe the wins that a worker reports.
 
 ## What's only tested
-- The workers' own loop: that each plays the hand that it's given, wakes when it's told to, and
-  isn't held up by a straggler, even one that holds a hand. Simulated races are compared with a slow
-  model, and a script checks the promotions that real threads make.
+- That each worker plays what it's given, wakes when it's told to, carries on to the end, and isn't
+  held up by a slow one. Simulated races are compared with a slow model, and a script checks the
+  promotions that real threads make.
 - That the skirmish plays the games that it's asked for, by the rules. It's compared with a plain
   version, and pausing a trial doesn't change its wins.
-- Which settings are checked and in what order, that a check begins right after a setting's last
-  game, and why checking ended. These are compared with a slow model that has one worker, and a
+- Which settings are checked, when and in what order, that a check begins right after a setting's
+  last game, and why checking ended. These are compared with a slow model that has one worker, and a
   script checks that real threads give the same report.
 - That the other candidates keep their order behind the current setting.
 - Reading the options, working out each level's games and the games to hold back, and passing them
   to the search and the checks.
-- Picking the shortlist, putting the levels' promotions in one order, and printing the report.
+- Picking the shortlist, putting the levels' promotions in one order, printing the report, and the
+  exit status.
 
 ## What's checked at run time
-A search panics if a result is for a candidate that isn't playing, as a second result for one job
-would be, or has more wins than games. It also checks that each trial fits the band that it's packed
-into. The checks panic at a result with more wins than games, or one that comes when none is out.
+A search panics if a result is for a candidate that isn't playing, as a second result for one trial
+would be, or has more wins than games. It also panics if a paused trial can't be packed without
+loss. The checks panic at a result with more wins than games, or one that comes when no check is
+being played.
 
 With `--current`, candidate #1 is that setting. Its place in the draw is found by undoing the
 shuffle, and that answer is checked on every run, with a panic if it's wrong.
