@@ -43,3 +43,38 @@ cores take 20 s with `--first-games 1`.
   and 5 million checks. Without `--current`, it's as fast as the build before that ticket.
 - A full disk, a file size limit, a closed output, a non-blocking pipe, a reader that waits 40 s,
   one core, and a run under valgrind, which has no AVX-512. README.md's examples print as shown.
+
+## 2027-01-09, a second review, at 3c6e66c
+One more small bug, in the shortlist's ties. The code is as it was above, so that bug and both
+questions are still open.
+
+### Bug: an exact tie between two levels can go to the higher number, even against `--current`
+- **Input:** `--gold 500..1000/50 --reinforcements 20..50/5 --timing 10..30/5 --current 900,30,20
+  --first-games 10000 --levels 2 --seed 34453 --workers 1 --shortlist 1 --budget 200000`
+- **Right answer:** the shortlist is #1, and the advice says "too hard". The order is by distance
+  plus margin. #1 wins 22,836 of 40,000, for 2.91 + 0.49, and #13 wins 6,242 of 10,000, for
+  2.42 + 0.98. Both are exactly 3.4. NOTES.md gives a tie to the lower number, and says that the
+  current setting "wins ties".
+- **What it did:** it listed #13, left #1 off, and said "too easy". With `--within 5 --budget 212294`
+  the search is the same, and it checks and confirms #13, where #1 was due first.
+- **How often:** 110 of 150,000 small searches with `--first-games` of 625, 2500 or 10000 had such a
+  pair in their first 12 rows. I never saw it with 1024, the default. The two settings are equally
+  good by the rule, so the harm is slight.
+
+### What I tried
+Nothing else here was wrong.
+- About 17,000 shortlists of every tried setting, for their order and for "None of these is on
+  target", against 40-digit and whole-number arithmetic. Most had square numbers of games, whose
+  margins can tie. A short list was always the start of the long one.
+- 6,000 searches with `--within` and 2 to 12 levels, on 2 to 256 real threads. From each history I
+  replayed the games by the plain rules, and worked out which checks were due. The confirmed rows,
+  totals, all three endings and the exit statuses agreed, and the history's columns lined up.
+- Whether the draw and the dice are fair. The first 5,000 candidates spread evenly over each range,
+  for 300 seeds in each of three spaces. Wins vary as independent games would, over 2,000 seeds and
+  over 456,060 settings that play alike, and neighboring settings' wins aren't correlated.
+- All 300,630,060 settings in one search, with `--current`, `--within` and the whole history (10 s,
+  2.3 GB). Also a shortlist of a million, 32 levels, and the largest budget, factor and shortlist.
+- Interrupting, stopping and resuming it during the search and the history, output to a terminal,
+  and output cut off at 613 places, each of which exits with 1.
+- Low limits on open files, stack and memory. If there are too few files or too little memory for
+  its threads, as with `--workers 256` and 256 open files, it says so and exits with 102.
