@@ -1,11 +1,7 @@
 # Notes
 
 ## Open questions
-1. Should `--current` take a setting that's outside the ranges, or off their steps? The ticket makes
-   it a candidate like any other, and rule 6 keeps every candidate inside them. So it's refused, as
-   `--current 825,40,20` is with `--gold 500..1000/50`, and `--current 2000,40,20` with the default
-   ranges. To allow it, rule 6 needs an exception, and you'd have to say whether such a setting may
-   be shortlisted, and whether it adds one to the count of settings.
+None.
 
 ## Rules that must always hold
 1. A candidate is promoted only while it ranks in its level's best fraction.
@@ -16,10 +12,13 @@
 5. A free worker never waits for a slow one while there's a job that it could be given. It stops
    only when there's none, and no result is still to come that could allow one.
 6. Every candidate is inside the designer's ranges and on their steps, and no setting is tried twice.
+   There's no exception for `--current`.
 7. A setting is called confirmed only if its whole margin lies within `--within` of the target, on
    games that had no part in choosing it for a check.
 8. Every search with `--current` tries that setting, however small the budget and however many
    workers there are.
+9. A confirmed shortlist carries the warning of luck exactly when it took 20 or more checks for each
+   setting on it.
 
 ## Other rules
 - A result is better the nearer its win rate is to the target, from either side. A tie goes to the
@@ -37,7 +36,7 @@
   get as many workers as you ask for, even if there are fewer cores.
 - The shortlist draws on all levels. It's ordered by distance from the target plus the margin, which
   is the 95% margin of error for a bot that wins half of its games. That doesn't allow for a
-  setting's having been picked from many, and the report gives no warning of it.
+  setting's having been picked from many, and without `--within` the report gives no warning of it.
 - Without `--within`, the report says so if no listed setting has the target within its margin, or
   if the settings ran out with over half of the budget left. It suggests a larger budget only if
   some weren't tried.
@@ -80,5 +79,8 @@
   If there are none, it's the search's own, and the exit status is 3. The default history follows
   whichever is shown. In place of advice, one line counts the checks, and says why they ended if
   the shortlist isn't full.
+- The warning of luck comes straight after that line, with a blank line on each side, however
+  checking ended. There's none if nothing was confirmed. It doesn't change the checks, the shortlist
+  or the exit status.
 - The budget has to cover two checks, and two first trials. The last level's games and a check's
   together can't be over 4,294,967,295.
