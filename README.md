@@ -79,8 +79,16 @@ The checks are paid for from the budget. Each has 153,664 games for `--within 1`
 many for half the points. If none is confirmed, you get the search's own shortlist, and the exit
 status is 3.
 
-A margin is right about 95 times in 100. So if only a few of hundreds of checks pass, as in
-"Confirmed 5 of 1,750 checked", those may have passed by luck, and lie just outside.
+A margin is right about 95 times in 100. So if only a few of many checks pass, those may have passed
+by luck, and lie just outside. If at least one setting is confirmed, and the number checked is at
+least 20 times the number confirmed, the report warns you:
+```
+Confirmed 5 of 1,750 checked, in 43,027,250 games.
+
+So few checks passed that it may be luck. Try other ranges, or a larger --within.
+```
+No report can know which settings were lucky. A setting may pass by luck without the warning, and
+may be right despite it. The exit status is still 0.
 
 ## Speed
 On four cores with AVX-512:

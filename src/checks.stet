@@ -118,6 +118,15 @@ pub fn Checks.shortlist(self) -> List<Entry> {
   @confirmed.sorted_by(entry => entry.rank())
 }
 
+// A margin is wrong about one time in this many.
+const checks_per_fluke = 20
+
+pub fn Checks.may_be_luck(self) -> Bool {
+  claim result == (@confirmed.size > 0 and @result_count / @confirmed.size >= 20)
+
+  not @confirmed.is_empty() and @result_count >= checks_per_fluke * @confirmed.size
+}
+
 pub fn Checks.ending(self) -> Ending {
   require not @has_job() and not @awaits_result()
 

@@ -49,6 +49,31 @@ test "the budget has only run out if a check that's due doesn't fit" {
   }
 }
 
+test "it may be luck if there were 20 checks for each that passed, however checking ended" {
+  ending = each(Ending.all)
+  for (passed, checked, is_suspect) in [
+    (1, 1, false),
+    (1, 19, false),
+    (1, 20, true),
+    (2, 39, false),
+    (2, 40, true),
+    (2, 41, true),
+    (0, 50, false),
+  ] {
+    if passed == 0 and ending == :shortlist_full { continue }
+    search = tied_search(u32(checked + Int(ending != :none_left)))
+    places = passed + Int(ending != :shortlist_full)
+    var checks = Checks.new(search, loose_terms(places, search.spent + 62 * checked))
+    while checks.next_job() is some(job) {
+      checks.record(job, if job.candidate < checked - passed { 0 } else { 37 })
+    }
+
+    expect (checks.confirmed.size, checks.result_count, checks.ending())
+      == (passed, checked, ending)
+    expect checks.may_be_luck() == is_suspect
+  }
+}
+
 // Each candidate wins about its own share of a job's games.
 fn noisy_wins(job: Job, seed: u64) -> u32 {
   var skill = random.new(seed ^ job.candidate)

@@ -93,9 +93,13 @@ fn print_outcome(search: Scheduler, checks: read Checks?, options: Options) {
     add(report.summary(search, checks, space))
     add("\nShortlist for a win rate of {options.target}%{qualifier}\n")
     add(report.shortlist_table(entries, space))
-    add(
-      if checks is some(done) { report.checks_line(done) } else { report.advice(search, entries) }
-    )
+    if checks is some(done) {
+      add(report.checks_line(done))
+      add(report.luck_warning(done))
+    } else {
+      add(report.advice(search, entries))
+    }
+
     if options.current is not none {
       current = shortlist.entry_of(search, 0) else panic("every search tries candidate #1")
       add("\nCurrent setting\n")

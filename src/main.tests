@@ -9,6 +9,8 @@ const confirmed_report: [u8] = embed "golden/confirmed.txt"
 const none_left_report: [u8] = embed "golden/none_left.txt"
 const none_confirmed_report: [u8] = embed "golden/none_confirmed.txt"
 const out_of_budget_report: [u8] = embed "golden/out_of_budget.txt"
+const lucky_one_of_20_report: [u8] = embed "golden/lucky_one_of_20.txt"
+const two_of_39_report: [u8] = embed "golden/two_of_39.txt"
 const current_unlisted_report: [u8] = embed "golden/current_unlisted.txt"
 const current_listed_report: [u8] = embed "golden/current_listed.txt"
 const current_alone_report: [u8] = embed "golden/current_alone.txt"
@@ -142,6 +144,17 @@ test "lucky settings aren't confirmed, and then the status is 3" with scenarios 
     search = "--gold 0..500/50 --reinforcements 0..30/5 --first-games 16 --levels 1"
     expect run_command("{search} --shortlist 3 --within 2 --workers {each(1, 3)}")
       == CommandResult { exit_code: 3, stdout: none_confirmed_report.utf8_lossy() }
+  })
+}
+
+test "1 confirmed of 20 gets the warning, and 2 of 39 don't" with scenarios {
+  with_tool(() => {
+    search = "--reinforcements 0 --timing 20 --first-games 256 --levels 2 --target 62 --workers 1"
+    checks = "--within 5 --shortlist 2"
+    expect run_command("{search} {checks} --gold 2020..2400/20 --current 2400,0,20 --seed 3")
+      == CommandResult { stdout: lucky_one_of_20_report.utf8_lossy() }
+    expect run_command("{search} {checks} --gold 2000..2400/10 --seed 33")
+      == CommandResult { stdout: two_of_39_report.utf8_lossy() }
   })
 }
 

@@ -81,6 +81,13 @@ pub fn checks_line(checks: Checks) -> Text {
     + "in {checks.games_played().with_commas()} games.{reason}\n"
 }
 
+pub fn luck_warning(checks: Checks) -> Str {
+  claim result.is_empty() == not checks.may_be_luck()
+
+  if not checks.may_be_luck() { return "" }
+  "\nSo few checks passed that it may be luck. Try other ranges, or a larger --within.\n"
+}
+
 pub fn levels_table(levels: [Level]) -> Text {
   var rows: List<List<Text>> = [["level", "games each", "candidates", "promoted", "new games"]]
   for number, level in levels {
