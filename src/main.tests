@@ -17,6 +17,9 @@ const current_alone_report: [u8] = embed "golden/current_alone.txt"
 const current_history_report: [u8] = embed "golden/current_history.txt"
 const current_confirmed_report: [u8] = embed "golden/current_confirmed.txt"
 const current_unconfirmed_report: [u8] = embed "golden/current_unconfirmed.txt"
+const tie_listed_report: [u8] = embed "golden/tie_listed.txt"
+const tie_checked_report: [u8] = embed "golden/tie_checked.txt"
+const tie_without_current_report: [u8] = embed "golden/tie_without_current.txt"
 const plain_ranges = "--gold 500..1000 --reinforcements 20..50 --timing 10..30"
 const round_ranges = "--gold 500..1000/50 --reinforcements 20..50/5 --timing 10..30/5"
 const bad_points = "has to be from 0.1 to 50, with one decimal at most"
@@ -228,6 +231,28 @@ test "with several workers, the current setting is shown at its last level" with
     wins = skirmish.count_wins([Run { setting, from: 0, to: u32(games) }], 1)[0]
     expect table_rows(output, "Current setting").map(row => row[..7].join(","))
       == ["#1,{setting},{level},{games},{wins}"]
+  })
+}
+
+// #1 at level 2 is at 2.91 + 0.49, and #13 at level 1 is at 2.42 + 0.98.
+test "the current setting wins a tie with one at another level" with scenarios {
+  with_tool(() => {
+    search = "{round_ranges} --first-games 10000 --levels 2 --seed 34453 --shortlist 1 --workers 1"
+    (rest, expected) = each(
+      ("--budget 200000", tie_listed_report),
+      ("--budget 212294 --within 5", tie_checked_report),
+    )
+    expect run_command("{search} --current 900,30,20 {rest}")
+      == CommandResult { stdout: expected.utf8_lossy() }
+  })
+}
+
+// #1 at level 1 is at 16.92 + 1.96, and #12 at level 2 is at 17.9 + 0.98.
+test "a tie goes to the lower number, though it's at the lower level" with scenarios {
+  with_tool(() => {
+    search = "{round_ranges} --first-games 2500 --levels 2 --budget 75000 --seed 439"
+    expect run_command("{search} --shortlist 6 --workers 1")
+      == CommandResult { stdout: tie_without_current_report.utf8_lossy() }
   })
 }
 
