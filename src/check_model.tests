@@ -1,5 +1,6 @@
 // The checks, in the slow and obvious way: one worker goes down a sorted list of every setting.
 import ./checks { Ending, Terms }
+import ./order_model
 import ./ranking { Goal, Trial }
 import ./scheduler { Job, Scheduler }
 import ./shortlist { Entry }
@@ -10,7 +11,7 @@ pub fn play_checks(search: Scheduler, terms: Terms, wins_of: fn(Job) -> u32) -> 
   points = terms.tolerance.points.units
   games = fewest_games(points)
   var jobs = List<Job>(), confirmed = List<Entry>(), ending = Ending.none_left
-  for tried in shortlist.pick(search.levels, Int.max_value()) {
+  for tried in order_model.in_order(search.levels) {
     if squared_margin(tried) < signed_square(distance(tried) - points * tried.goal.games) {
       continue
     }

@@ -1,4 +1,5 @@
 import random
+import ./order_model { close_search, in_order }
 import ./scheduler { Plan }
 import ./tolerance { Points }
 
@@ -30,8 +31,15 @@ test "it's the whole shortlist, without those that are ruled out" (seed: u64, po
   }
 
   tolerance = Tolerance { points }
-  all = shortlist.pick(search.levels, Int.max_value())
+  all = in_order(search.levels)
   expect all.size == search.started
   expect drain(Lineup.new(search, tolerance))
     == all.filter(entry => not tolerance.rules_out(entry.trial, entry.goal))
+}
+
+test "it keeps the exact order when levels tie, or nearly do" (seed: u64) {
+  search = close_search(seed)
+  tolerance = Tolerance { points: 50 }
+  expect drain(Lineup.new(search, tolerance))
+    == in_order(search.levels).filter(entry => not tolerance.rules_out(entry.trial, entry.goal))
 }
