@@ -19,6 +19,8 @@ None.
    workers there are.
 9. A confirmed shortlist carries the warning of luck exactly when it took 20 or more checks for each
    setting on it.
+10. Tried settings are shortlisted and checked in the exact order of distance plus margin, whatever
+    their levels, and a tie goes to the lower number.
 
 ## Other rules
 - A result is better the nearer its win rate is to the target, from either side. A tie goes to the

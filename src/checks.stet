@@ -115,7 +115,9 @@ pub fn Checks.games_played(self) -> Int { @result_count * Int(@goal.games) }
 pub fn Checks.shortlist(self) -> List<Entry> {
   claim is_permutation(result, @confirmed)
 
-  @confirmed.sorted_by(entry => entry.rank())
+  var entries = copy @confirmed
+  entries.sort_with((a, b) => a.precedes(b))
+  entries
 }
 
 // A margin is wrong about one time in this many.

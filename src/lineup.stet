@@ -66,7 +66,7 @@ pub fn Lineup.peek(self) -> Entry? {
 
     // The rest of its level are no nearer, and have the same margin, so they're ruled out too.
     if @tolerance.rules_out(entry.trial, entry.goal) { continue }
-    if first is some(other) and other.rank() < entry.rank() { continue }
+    if first is some(other) and other.precedes(entry) { continue }
     first = entry
   }
 

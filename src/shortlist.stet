@@ -19,8 +19,48 @@ pub fn Entry.is_on_target(self) -> Bool { @points_off() <= @margin() }
 
 fn Entry.points_off(self) -> F64 { F64(@goal.miss(@trial)) / F64(@goal.games) }
 
-// The shortlist is ordered by how far from the target each entry might really be.
-pub fn Entry.rank(self) -> (F64, u32) { (@points_off() + @margin(), @trial.candidate) }
+// The shortlist is ordered by how far from the target each entry might really be, which is its
+// distance plus its margin. A tie goes to the lower number.
+pub fn Entry.precedes(self, other: Entry) -> Bool {
+  order = if @goal.games == other.goal.games {
+    (@goal.miss(@trial) - other.goal.miss(other.trial)).sign()
+  } else if @goal.games < other.goal.games {
+    compare_levels(self, other)
+  } else {
+    -compare_levels(other, self)
+  }
+
+  order < 0 or (order == 0 and @trial.candidate < other.trial.candidate)
+}
+
+// Returns -1, 0 or 1, as the shorter trial's distance plus margin is less than, equal to or greater
+// than the longer one's. Floats would round a tie either way, so this squares the roots away.
+fn compare_levels(short: Entry, long: Entry) -> Int {
+  require 0 < short.goal.games < long.goal.games
+
+  // Distances and margins are in points, multiplied by both trials' games.
+  (few, many) = (i128(short.goal.games), i128(long.goal.games))
+  lead = long.goal.miss(long.trial) * few - short.goal.miss(short.trial) * many
+  wide_squared = 98 * 98 * few * many * many
+  narrow_squared = 98 * 98 * few * few * many
+
+  // The short trial is nearer by `lead`, so what's left is to compare wide with narrow + lead.
+  if lead <= 0 { return 1 }
+  lead_squared = lead.checked_mul(lead) else return -1  // That's beyond any margin.
+
+  // Squaring both leaves this to compare with 2 * narrow * lead.
+  rest = wide_squared - narrow_squared - lead_squared
+  if rest <= 0 { return -1 }
+
+  // Squaring again would overflow, so both sides are divided by 4 * lead_squared. It's only a tie
+  // if nothing was rounded off.
+  quotient = rest.mul_div(rest, 4 * lead_squared, :floor) else return 1
+  if quotient != narrow_squared {
+    return if quotient < narrow_squared { -1 } else { 1 }
+  }
+
+  if rest.mul_div(rest, 4 * lead_squared, :ceiling) == quotient { 0 } else { 1 }
+}
 
 // Returns the first `size` entries, or all of them if there are fewer.
 pub fn pick(levels: [Level], size: Int) -> List<Entry> {
@@ -33,7 +73,7 @@ pub fn pick(levels: [Level], size: Int) -> List<Entry> {
     }
   }
 
-  entries.sort_by(entry => entry.rank())
+  entries.sort_with((a, b) => a.precedes(b))
   entries.truncate(size)
   entries
 }
