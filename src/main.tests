@@ -20,6 +20,8 @@ const current_unconfirmed_report: [u8] = embed "golden/current_unconfirmed.txt"
 const tie_listed_report: [u8] = embed "golden/tie_listed.txt"
 const tie_checked_report: [u8] = embed "golden/tie_checked.txt"
 const tie_without_current_report: [u8] = embed "golden/tie_without_current.txt"
+const over_half_left_report: [u8] = embed "golden/over_half_left.txt"
+const half_left_report: [u8] = embed "golden/half_left.txt"
 const plain_ranges = "--gold 500..1000 --reinforcements 20..50 --timing 10..30"
 const round_ranges = "--gold 500..1000/50 --reinforcements 20..50/5 --timing 10..30/5"
 const bad_points = "has to be from 0.1 to 50, with one decimal at most"
@@ -109,6 +111,17 @@ test "it says when there are too few settings to use the budget" with scenarios 
     output = run_command("{small_search} --gold 700 --reinforcements 40 --timing 15").stdout
     expect output.starts_with("Tried 1 of 1 settings, and played 16 of 2,000 games.")
     expect output.contains("raise --first-games")
+  })
+}
+
+test "it says so if just over half of an odd budget is left, but not at exactly half"
+    with scenarios {
+  with_tool(() => {
+    search = "--gold 798 --reinforcements 39 --timing 22 --workers 1"
+    expect run_command("{search} --budget 2048")
+      == CommandResult { stdout: half_left_report.utf8_lossy() }
+    expect run_command("{search} --budget 2049")
+      == CommandResult { stdout: over_half_left_report.utf8_lossy() }
   })
 }
 
