@@ -32,6 +32,7 @@ fn hopeless_search(settings: u32, first_games: u32, budget: Int) -> Scheduler {
 
 type Settings = u32 where 1 <= it <= 12
 type Budget = Int where 10 <= it <= 600
+type Games = u32 where 1 <= it <= 5
 
 test "following the advice changes the search as it promises" (settings: Settings, budget: Budget) {
   search = hopeless_search(settings, 10, budget)
@@ -46,5 +47,19 @@ test "following the advice changes the search as it promises" (settings: Setting
     with_longer_trials = hopeless_search(settings, 20, budget)
     expect with_longer_trials.started == settings
     expect shortlist.pick(with_longer_trials.levels, 1)[0].margin() < entries[0].margin()
+  }
+}
+
+test "the settings ran out if all were tried, and more games are left than were played" (
+  settings: Settings,
+  first_games: Games,
+) {
+  // Every budget is tried, from one trial to well over twice what the whole search needs.
+  needed = hopeless_search(settings, first_games, Int.max_value()).spent
+  for budget in Int(first_games)..2 * needed + 10 {
+    search = hopeless_search(settings, first_games, budget)
+    played = search.levels.sum(level => level.games_played())
+    expect advice(search, shortlist.pick(search.levels, 1)).contains("The settings ran out")
+      == (search.levels[0].result_count == settings and budget - played > played)
   }
 }
