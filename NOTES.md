@@ -21,6 +21,8 @@ None.
    setting on it.
 10. Tried settings are shortlisted and checked in the exact order of distance plus margin, whatever
     their levels, and a tie goes to the lower number.
+11. Without `--within`, the report says that the settings ran out exactly when all were tried and
+    more than half of the budget is left.
 
 ## Other rules
 - A result is better the nearer its win rate is to the target, from either side. A tie goes to the
@@ -39,9 +41,8 @@ None.
 - The shortlist draws on all levels. It's ordered by distance from the target plus the margin, which
   is the 95% margin of error for a bot that wins half of its games. That doesn't allow for a
   setting's having been picked from many, and without `--within` the report gives no warning of it.
-- Without `--within`, the report says so if no listed setting has the target within its margin, or
-  if the settings ran out with over half of the budget left. It suggests a larger budget only if
-  some weren't tried.
+- Without `--within`, the report says so if no listed setting has the target within its margin. It
+  suggests a larger budget only if some weren't tried.
 - A game's dice depend only on the seed, the setting and the game's number. With one worker, the
   whole report repeats exactly. With more, promotions depend on which results come in first.
 - Gold is within 0..10000, reinforcements within 0..500 and timing within 1..60. There are at most

@@ -61,7 +61,7 @@ pub fn advice(search: Scheduler, entries: [Entry]) -> Text {
     )
   }
 
-  if has_tried_all and search.spent < search.budget / 2 {
+  if has_tried_all and search.budget - search.spent > search.spent {
     text.add("\nThe settings ran out long before the budget. ")
     text.add("For narrower margins, raise --first-games.\n")
   }
