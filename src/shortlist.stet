@@ -2,8 +2,10 @@
 //
 // The highest level alone wouldn't do. It may be empty, or hold a poor candidate that was promoted
 // early, when it had few rivals.
+part proofs/shortlist
+
 import ./level { Level }
-import ./ranking { Goal, Trial }
+import ./ranking { Goal, Trial, is_better }
 import ./scheduler { Scheduler, paused_went_no_higher }
 
 // A candidate's result at the last level that it finished.
@@ -22,6 +24,8 @@ fn Entry.points_off(self) -> F64 { F64(@goal.miss(@trial)) / F64(@goal.games) }
 // The shortlist is ordered by how far from the target each entry might really be, which is its
 // distance plus its margin. A tie goes to the lower number.
 pub fn Entry.precedes(self, other: Entry) -> Bool {
+  claim if @goal == other.goal { result == is_better(@trial, other.trial, @goal) }
+
   order = if @goal.games == other.goal.games {
     (@goal.miss(@trial) - other.goal.miss(other.trial)).sign()
   } else if @goal.games < other.goal.games {
@@ -33,33 +37,48 @@ pub fn Entry.precedes(self, other: Entry) -> Bool {
   order < 0 or (order == 0 and @trial.candidate < other.trial.candidate)
 }
 
-// Returns -1, 0 or 1, as the shorter trial's distance plus margin is less than, equal to or greater
-// than the longer one's. Floats would round a tie either way, so this squares the roots away.
+// Compares two entries' distance plus margin. Floats would round a tie either way, so this squares
+// the roots away. Like the comparisons below, it returns -1, 0 or 1 for less, equal or greater.
 fn compare_levels(short: Entry, long: Entry) -> Int {
   require 0 < short.goal.games < long.goal.games
 
-  // Distances and margins are in points, multiplied by both trials' games.
+  // Distances and margins are in points, multiplied by both trials' games. The short trial has the
+  // wider margin, and is nearer by `lead`.
   (few, many) = (i128(short.goal.games), i128(long.goal.games))
   lead = long.goal.miss(long.trial) * few - short.goal.miss(short.trial) * many
-  wide_squared = 98 * 98 * few * many * many
-  narrow_squared = 98 * 98 * few * few * many
+  compare_roots(98 * 98 * few * many * many, 98 * 98 * few * few * many, lead)
+}
 
-  // The short trial is nearer by `lead`, so what's left is to compare wide with narrow + lead.
+// Compares one square root with a smaller one plus `lead`.
+fn compare_roots(wide_squared: i128, narrow_squared: i128, lead: i128) -> Int {
+  require 0 < narrow_squared < wide_squared
+  claim result == root_order(wide_squared, narrow_squared, lead)
+
   if lead <= 0 { return 1 }
-  lead_squared = lead.checked_mul(lead) else return -1  // That's beyond any margin.
+  lead_squared = lead.checked_mul(lead) else return -1  // Then it's larger than any root.
 
-  // Squaring both leaves this to compare with 2 * narrow * lead.
+  // Squaring both sides leaves this to compare with 2 * lead * narrow, and those are squared again.
   rest = wide_squared - narrow_squared - lead_squared
-  if rest <= 0 { return -1 }
+  if rest <= 0 { -1 } else { compare_square(rest, 4 * lead_squared, narrow_squared) }
+}
 
-  // Squaring again would overflow, so both sides are divided by 4 * lead_squared. It's only a tie
-  // if nothing was rounded off.
-  quotient = rest.mul_div(rest, 4 * lead_squared, :floor) else return 1
-  if quotient != narrow_squared {
-    return if quotient < narrow_squared { -1 } else { 1 }
-  }
+// Compares n * n with a * b, though neither may fit in an i128.
+fn compare_square(n: i128, a: i128, b: i128) -> Int {
+  require n > 0 and a > 0 and b > 0
+  claim result == compare(n * n, a * b)
 
-  if rest.mul_div(rest, 4 * lead_squared, :ceiling) == quotient { 0 } else { 1 }
+  (small, large) = (min(a, b), max(a, b))
+  if n > large { return 1 }
+  prove a * b == small * large
+  floor = n.mul_div(n, large, :floor) else never
+  prove floor * large <= n * n < (floor + 1) * large
+  proof scaling_keeps_order(floor, small, large)
+  if floor < small { return -1 }
+  if floor > small { return 1 }
+  ceiling = n.mul_div(n, large, :ceiling) else never
+  prove (ceiling - 1) * large < n * n <= ceiling * large
+  proof scaling_keeps_order(ceiling, small, large)
+  if ceiling > small { 1 } else { 0 }
 }
 
 // Returns the first `size` entries, or all of them if there are fewer.
@@ -107,4 +126,40 @@ pub fn entry_of(search: Scheduler, candidate: u32) -> Entry? {
   }
 
   none
+}
+
+// The order is exact. A claim has no square roots, so this takes any fraction that lies from a's
+// distance plus margin up to b's. Then a comes first, unless both are right on that fraction.
+pub proof fn order_is_exact(a: Entry, b: Entry, numerator: Int, denominator: Int) {
+  require a.goal.games > 0 and b.goal.games > 0 and denominator > 0
+  require a.side_of(numerator, denominator) <= 0 <= b.side_of(numerator, denominator)
+
+  spec is_tie = a.side_of(numerator, denominator) == b.side_of(numerator, denominator)
+  claim a.precedes(b) == (not is_tie or a.trial.candidate < b.trial.candidate)
+  claim b.precedes(a) == (is_tie and b.trial.candidate < a.trial.candidate)
+
+  if a.goal.games < b.goal.games { levels_agree(a, b, numerator, denominator) }
+  if b.goal.games < a.goal.games { levels_agree(b, a, numerator, denominator) }
+  if a.goal.games == b.goal.games { level_agrees(a, b, numerator, denominator) }
+}
+
+// Compares the entry's distance plus margin with a fraction.
+spec fn Entry.side_of(self, numerator: Int, denominator: Int) -> Int {
+  compare_root(98 * 98 * @goal.games * denominator * denominator, @room(numerator, denominator))
+}
+
+// The fraction minus the distance, multiplied by the games and the denominator.
+spec fn Entry.room(self, numerator: Int, denominator: Int) -> Int {
+  numerator * @goal.games - @distance() * denominator
+}
+
+spec fn Entry.distance(self) -> Int { (100 * @trial.wins - @goal.target * @goal.games).abs() }
+
+// Compares sqrt(square) with n.
+spec fn compare_root(square: Int, n: Int) -> Int {
+  if n < 0 { 1 } else { compare(square, n * n) }
+}
+
+spec fn compare(a: Int, b: Int) -> Int {
+  if a < b { -1 } else if a == b { 0 } else { 1 }
 }
