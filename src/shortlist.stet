@@ -72,12 +72,9 @@ fn compare_square(n: i128, a: i128, b: i128) -> Int {
   prove a * b == small * large
   floor = n.mul_div(n, large, :floor) else never
   prove floor * large <= n * n < (floor + 1) * large
-  proof scaling_keeps_order(floor, small, large)
   if floor < small { return -1 }
   if floor > small { return 1 }
   ceiling = n.mul_div(n, large, :ceiling) else never
-  prove (ceiling - 1) * large < n * n <= ceiling * large
-  proof scaling_keeps_order(ceiling, small, large)
   if ceiling > small { 1 } else { 0 }
 }
 

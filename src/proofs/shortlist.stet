@@ -18,9 +18,7 @@ proof fn level_agrees(a: Entry, b: Entry, numerator: Int, denominator: Int) {
   claim compare(a.distance(), b.distance()) == compare(sides.0, sides.1)
 
   square = 98 * 98 * a.goal.games * denominator * denominator
-  scaling_keeps_order(a.distance(), b.distance(), denominator)
   root_falls(square, a.room(numerator, denominator), b.room(numerator, denominator))
-  root_falls(square, b.room(numerator, denominator), a.room(numerator, denominator))
 }
 
 // With different games, `compare_levels` agrees with any fraction that lies between two entries.
@@ -76,14 +74,11 @@ proof fn roots_agree(wide: Int, narrow: Int, u: Int, v: Int) {
 
   lead = u - v
   rest = wide - narrow - lead * lead
-  product_grows(u, u, v, v)
-  product_grows(u, u, lead, lead)
   if lead > 0 and v >= 0 {
+    // This is why the two sides decide how `rest` compares with 2 * lead * sqrt(narrow).
     prove rest - v * (2 * lead) == (wide - u * u) - (narrow - v * v)
     root_scales(narrow, v, 2 * lead)
-    prove compare_root(4 * lead * lead * narrow, v * (2 * lead)) == sides.1
     root_falls(4 * lead * lead * narrow, rest, v * (2 * lead))
-    root_falls(4 * lead * lead * narrow, v * (2 * lead), rest)
   }
 }
 
