@@ -130,6 +130,8 @@ With `--within`:
   A check has the fewest games whose margin is at most a quarter of `--within`.
 - **The search and the checks together never exceed the budget.**
 - No more checks are played at once than the shortlist has open places.
+- The warning of luck is chosen if and only if a setting is confirmed, and there were at least 20
+  checks for each that is. That the report prints it, and where, is only tested.
 
 With `--current`:
 - Any budget that's accepted leaves the search enough for one trial, and a search that runs to its
@@ -142,6 +144,9 @@ In every search:
   have the same one.
 - A worker that asks for a trial gets one whenever the rules allow it, at the highest level
   possible. A level promotes its best candidate first.
+- Of two results, the one with less distance plus margin ranks first, whatever their levels and
+  however small the difference. If they tie within a level, or both come to the same fraction, such
+  as 3.4, the lower number does. That the shortlist and the checks follow this is only tested.
 - Each result that a worker hands in is recorded once, for the right trial or check, and every trial
   or check that's assigned goes to the worker that asked.
 - A worker is told to stop only if there's nothing to play, and no result is still to come. If one
@@ -168,8 +173,10 @@ believe the wins that a worker reports.
 - That the other candidates keep their order behind the current setting.
 - Reading the options, working out each level's games and the games to hold back, and passing them
   to the search and the checks.
-- Picking the shortlist, putting the levels' promotions in one order, printing the report, and the
-  exit status.
+- Picking the shortlist. It's compared with a slow, exact model, on searches full of ties and near
+  ties between levels, and so is the order of the checks.
+- When the advice is given, putting the levels' promotions in one order, printing the report, and
+  the exit status.
 
 ## What's checked at run time
 A search panics if a result is for a candidate that isn't playing, as a second result for one trial
