@@ -61,8 +61,8 @@ proof fn order_scales(wide: Int, narrow: Int, lead: Int, scale: Int) {
   root_scales(4 * lead * lead * narrow, wide - narrow - lead * lead, scale * scale)
 }
 
-// If the roots are on opposite sides of u and v, that says how their difference compares with u -
-// v.
+// If one root is at most its number, u or v, and the other is at least its own, that settles how
+// the roots' difference compares with the numbers'.
 proof fn roots_agree(wide: Int, narrow: Int, u: Int, v: Int) {
   require 0 < narrow < wide
 
