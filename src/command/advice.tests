@@ -27,3 +27,9 @@ test "it doesn't suggest a larger budget once every setting has been tried" {
   expect output.starts_with("Tried 10 of 10 settings, and played 256 of 2,000 games.")
   expect output.contains("too hard. Try other ranges.\n")
 }
+
+test "it can say both that the mission is too easy, and that the settings ran out" {
+  ranges = "--gold 9000..10000/500 --reinforcements 400..500/100 --timing 1..1"
+  search = "--levels 2 --shortlist 2 --budget 100000 --history all --workers 1"
+  expect_report("too_easy.txt", "{ranges} {search}")
+}

@@ -55,3 +55,9 @@ test "with several workers, the current setting is shown at its last level" {
   expect table_rows(output, "Current setting").map(row => row[..7].join(","))
     == ["#1,{setting},{level},{games},{wins}"]
 }
+
+test "the current setting is shown after one game, in a search of eleven levels" {
+  ranges = "--gold 9990..10000 --reinforcements 0..60 --timing 1..60 --current 10000,0,60"
+  search = "--first-games 1 --factor 2 --levels 11 --shortlist 1 --budget 12000 --target 57"
+  expect_report("current_one_game.txt", "{ranges} {search} --workers 1")
+}

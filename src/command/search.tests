@@ -50,3 +50,14 @@ test "a budget for one trial promotes nothing" {
   expect table_rows(output, "Shortlist").size == 1
   expect output.ends_with("Promotions\nNone.\n")
 }
+
+test "a margin under 0.1 gets another decimal, in its own row only" {
+  ranges = "--gold 600..700/50 --reinforcements 40..40 --timing 10..10"
+  search = "--first-games 250000 --factor 2 --levels 3 --shortlist 3 --budget 2000000 --target 63"
+  expect_report("long_trials.txt", "{ranges} {search} --workers 1")
+}
+
+test "a short trial that's right on a target of 100 is listed above longer ones that miss" {
+  search = "--target 100 --first-games 50 --levels 2 --factor 3 --shortlist 3 --budget 1000"
+  expect_report("target_100.txt", "{search} --seed 18446744073709551615 --workers 1")
+}

@@ -41,3 +41,14 @@ test "1 confirmed of 20 gets the warning, and 2 of 39 don't" {
   )
   expect_report("two_of_39.txt", "{search} {checks} --gold 2000..2400/10 --seed 33")
 }
+
+test "the warning is given when the budget ran out too" {
+  ranges = "--gold 2000..2400/10 --reinforcements 0..0 --timing 20..20"
+  search = "--first-games 256 --levels 2 --target 62 --budget 200000 --seed 1 --workers 1"
+  expect_report("lucky_out_of_budget.txt", "{ranges} {search} --within 5 --shortlist 3")
+}
+
+test "if nothing is near enough to check, the search's shortlist is shown without advice" {
+  search = "--gold 0..0 --reinforcements 0..0 --timing 10..50/10 --history all --workers 1"
+  expect_report("none_checked.txt", "{search} --within 1 --shortlist 2", exit_code: 3)
+}
