@@ -1,13 +1,8 @@
 import random
 import ./check_model { Outcome, play_checks }
 import ./scheduler { Plan }
+import ./searches { finished_search }
 import ./tolerance { Points }
-
-fn finished_search(plan: Plan, wins_of: fn(Job) -> u32) -> Scheduler {
-  var search = Scheduler.new(plan)
-  while search.next_job() is some(job) { search.record(job, wins_of(job)) }
-  search
-}
 
 // It has spent 100 games on each setting, and they're all right on target.
 fn tied_search(candidate_count: u32) -> Scheduler {

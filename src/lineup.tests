@@ -1,6 +1,7 @@
 import random
-import ./order_model { close_search, in_order }
+import ./order_model { in_order }
 import ./scheduler { Plan }
+import ./searches { close_search, finished_search }
 import ./tolerance { Points }
 
 fn drain(take lineup: Lineup) -> List<Entry> {
@@ -18,18 +19,15 @@ fn drain(take lineup: Lineup) -> List<Entry> {
 test "it's the whole shortlist, without those that are ruled out" (seed: u64, points: Points) {
   var rng = random.new(seed)
   first = u32([1, 9, 100][rng.below(3)])
-  var search = Scheduler.new(Plan {
+  plan = Plan {
     target: rng.below(101),
     budget: 1_000_000,
     factor: 2,
     level_games: [first, 4 * first, 16 * first],
     candidate_count: u32(rng.below(300)),
-  })
-
-  while search.next_job() is some(job) {
-    search.record(job, u32(rng.between(0, job.to - job.from)))
   }
 
+  search = finished_search(plan, job => u32(rng.between(0, job.to - job.from)))
   tolerance = Tolerance { points }
   all = in_order(search.levels)
   expect all.size == search.started

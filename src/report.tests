@@ -1,5 +1,6 @@
 import ./ranking { Goal, Trial }
 import ./scheduler { Plan }
+import ./searches { finished_search }
 import ./shortlist
 
 fn shown(wins: u32, games: u32) -> Text {
@@ -18,16 +19,15 @@ test "even the longest trial shows a margin" {
 
 // A finished search of three levels, in which the bot loses every game.
 fn hopeless_search(settings: u32, first_games: u32, budget: Int) -> Scheduler {
-  var search = Scheduler.new(Plan {
+  plan = Plan {
     target: 60,
     budget,
     factor: 2,
     level_games: [first_games, 2 * first_games, 4 * first_games],
     candidate_count: settings,
-  })
+  }
 
-  while search.next_job() is some(job) { search.record(job, 0) }
-  search
+  finished_search(plan, _ => 0)
 }
 
 type Settings = u32 where 1 <= it <= 12

@@ -1,5 +1,5 @@
 import random
-import ./model { Model, without_seat }
+import ./search_model { Model, without_seat }
 
 // Candidates have played 5, 10 and 20 games after each level, and the best half go on.
 fn small_plan(budget: Int, candidate_count: u32) -> Plan {

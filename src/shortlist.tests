@@ -1,4 +1,5 @@
-import ./order_model { close_search, in_order }
+import ./order_model { in_order }
+import ./searches { close_search }
 
 // A level whose candidates are numbered from `first`, and have these wins.
 fn level_with(games: u32, first: u32, results: [u32]) -> Level {

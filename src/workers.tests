@@ -2,7 +2,7 @@ import sim
 import tasks
 import ./check_model { play_checks }
 import ./checks { Terms }
-import ./model { Model, without_seat }
+import ./search_model { Model, without_seat }
 import ./scheduler { Plan }
 import ./tolerance { Tolerance }
 import ./shortlist

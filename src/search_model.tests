@@ -1,4 +1,4 @@
-// The spec, in the slow and obvious way. It keeps every job, and sorts a level to rank it.
+// The search, in the slow and obvious way. It keeps every job, and sorts a level to rank it.
 import ./scheduler { Job, Plan }
 
 pub type Model {
