@@ -1,4 +1,5 @@
-// The rules for one game, in ordinary integers. This is the version that the vector code replaced.
+// The plain version of the rules, which plays one game in ordinary integers. The vector code in
+// batch.stet has to win the same games.
 fn plain_bot_wins(setting: Setting, seed: u64) -> Bool {
   var dice = PlainDice { a: u16.wrap(seed), b: u16.wrap(seed >> 16), c: u16.wrap(seed >> 32) }
   var gold: Int = setting.gold, garrison = 12 * 16, walls = 600, raiders = 0

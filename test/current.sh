@@ -1,17 +1,14 @@
 #!/bin/sh
 # Runs the built program, $PROGRAM, with --current on real threads.
 set -eu
-
-current_row() {
-  sed -n '/^Current setting$/,/^$/p' out | sed '1,2d; /^$/d' | tr -s ' '
-}
+. "$(dirname "$0")/tables.sh"
 
 # Checks that the row has the wins that the setting gets in one unbroken run of as many games.
 expect_current() {
   gold=$1 reinforcements=$2 timing=$3
   shift 3
   timeout 60 "$PROGRAM" --current "$gold,$reinforcements,$timing" "$@" > out
-  set -- $(current_row | tr -d ,)
+  set -- $(rows 'Current setting$')
   test "$1 $2 $3 $4" = "#1 $gold $reinforcements $timing"
 
   "$PROGRAM" --gold "$gold" --reinforcements "$reinforcements" --timing "$timing" --levels 1 \

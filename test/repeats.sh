@@ -1,6 +1,7 @@
 #!/bin/sh
-# With one worker, the built program, $PROGRAM, prints the same reports that it did before it was
-# tuned. Unlike the tests in src/, an optimized build runs the real vector instructions.
+# With one worker, the built program, $PROGRAM, prints the same long reports every time. Their
+# checksums change only if the game, the search or the report does. Unlike the tests in src/, an
+# optimized build runs the real vector instructions.
 set -eu
 
 expect_checksum() {

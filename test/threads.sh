@@ -2,11 +2,7 @@
 # Runs the built program, $PROGRAM, with far more threads than cores, so that many straggle with a
 # hand. The settings run out long before the budget, so workers sleep and are woken at the end.
 set -eu
-
-# Prints the rows of the table whose title starts with $1, without headings, commas or signs.
-rows() {
-  sed -n "/^$1/,/^\$/p" out | sed '1,2d; /^$/d; s/[,#%]//g'
-}
+. "$(dirname "$0")/tables.sh"
 
 for seed in 1 2 3 4 5 6 7 8; do
   # At 100 and 1,000 games, the win rate that's printed is exact.
@@ -15,14 +11,14 @@ for seed in 1 2 3 4 5 6 7 8; do
   grep -q '^Tried 20,040 of 20,040 settings' out
 
   # Every promotion was played, and none that a level's last results allowed was left out.
-  rows Levels | awk '
+  numbers Levels | awk '
     NR > 1 && ($3 != promoted || promoted < int(candidates / 10)) { wrong++ }
     { candidates = $3; promoted = $4 }
     END { exit !(wrong == 0 && NR == 3) }'
 
   # A level promotes its best first, so the results that beat a promotion are earlier promotions.
   # There have to be fewer of those than places in the best fraction.
-  rows Promotions | awk '
+  numbers Promotions | awk '
     {
       level = $6 + 0
       off = int(10 * ($8 > 60 ? $8 - 60 : 60 - $8) + 0.5)
