@@ -97,6 +97,7 @@ pub fn Packed.next(self, edit cursor: Cursor) -> Trial? {
   trial
 }
 
+// Only tests call this. It's here so that its claim is proved with the rest.
 pub fn Packed.trials(self) -> List<Trial> {
   claim result == @added
 

@@ -260,6 +260,7 @@ pub fn Level.best_paused(self, count: Int, after: Trial? = none) -> List<Trial> 
   @paused.best(count, after)
 }
 
+// Only tests call this, since it unpacks every paused trial at once.
 pub fn Level.paused_trials(self) -> List<Trial> { @best_paused(Int.max_value()) }
 
 // Returns the candidate's result, if it has gone no further than this level.

@@ -228,6 +228,7 @@ pub fn Promoted.next(self, edit replay: Replay) -> Promotion? {
   Promotion { trial, results, spent }
 }
 
+// Only tests call this. Its claim proves that a whole replay gives every promotion, in order.
 pub fn Promoted.list(self) -> List<Promotion> {
   claim result == @made
 
