@@ -10,13 +10,14 @@ import ./options { Options }
 import ./report
 import ./scheduler { Job, Scheduler }
 import ./shortlist
-import ./skirmish { Run, Setting }
+import ./skirmish { Run }
 import ./space { Space }
 import ./workers
 
 fn main() -> u8 {
-  options = cli.read<Options>("promote", prints_help: false) catch e {
-    return if e.reason is :help { print_help(e.help) } else { refuse(e) }
+  arguments = Env.args()
+  options = Options.parse(arguments.map(word => word[..])) catch e {
+    return if e.reason is :help { print_help(e.help) } else { cli.report(e) }
   }
 
   plan = options.plan() catch e { return cli.report(e) }
@@ -41,25 +42,6 @@ fn print_help(lines: [LogLine]) -> u8 {
   }
 
   0
-}
-
-// The shell splits `--current 800, 40, 20` at its spaces, and cli would only complain of operands.
-fn refuse(e: cli.Error) -> u8 {
-  if e.reason is :no_operands and has_bad_current() {
-    return cli.report(cli.invalid("promote", "--current {skirmish.bad_setting}"))
-  }
-
-  cli.report(e)
-}
-
-fn has_bad_current() -> Bool {
-  words = Env.args().map(word => "{word}")
-  for at, word in words {
-    value = if word == "--current" { words.get(at + 1) } else { word.strip_prefix("--current=") }
-    if value is some(text) and Setting.read(text) is none { return true }
-  }
-
-  false
 }
 
 fn report_lost_output(e: io.Error) -> u8 { io.report(1, "promote: the output is incomplete: {e}") }

@@ -55,6 +55,27 @@ pub Options is cli.Cli {
   history as "--history"
 }
 
+// Fails with the reason `:help` if that's what the words ask for.
+pub fn Options.parse(words: [Str]) -> Options {
+  cli.parse<Options>("promote", words) catch e {
+    // The shell splits `--current 800, 40, 20` at its spaces, and cli only complains of operands.
+    if e.reason is :no_operands and has_bad_current(words) {
+      fail cli.invalid("promote", "--current {skirmish.bad_setting}")
+    }
+
+    fail e
+  }
+}
+
+fn has_bad_current(words: [Str]) -> Bool {
+  for at, word in words {
+    value = if word == "--current" { words.get(at + 1) } else { word.strip_prefix("--current=") }
+    if value is some(text) and Setting.read(text) is none { return true }
+  }
+
+  false
+}
+
 pub fn Options.space(self) -> Space {
   claim if @current is some(setting) { result.setting(0) == setting }
 

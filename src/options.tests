@@ -1,6 +1,4 @@
-fn search_budget(arguments: Str) -> Int {
-  cli.parse<Options>("promote", arguments.words().list()).plan().budget
-}
+fn search_budget(arguments: Str) -> Int { Options.parse(arguments.words().list()).plan().budget }
 
 test "two checks are held back for each place, or half of the budget if that's less" {
   expect search_budget("--budget 1000001") == 1_000_001
