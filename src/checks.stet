@@ -120,18 +120,42 @@ pub fn Checks.shortlist(self) -> List<Entry> {
   entries
 }
 
-// A margin is wrong about one time in this many.
-const checks_per_fluke = 20
-
-pub fn Checks.may_be_luck(self) -> Bool {
-  claim result == (@confirmed.size > 0 and @result_count / @confirmed.size >= 20)
-
-  not @confirmed.is_empty() and @result_count >= checks_per_fluke * @confirmed.size
-}
-
 pub fn Checks.ending(self) -> Ending {
   require not @has_job() and not @awaits_result()
 
   if @confirmed.size == @terms.places { return :shortlist_full }
   if @lineup.peek() is none { :none_left } else { :out_of_budget }
+}
+
+// A search may be large, so it's handed back and not copied.
+pub fn Checks.into_search(take self) -> Scheduler { @lineup.into_search() }
+
+// How the checks went, once they've ended.
+pub data Tally {
+  tolerance: Tolerance,
+  checked: Int,
+  confirmed: Int,
+  games_played: Int,
+  ending: Ending,
+}
+
+pub fn Checks.tally(self) -> Tally {
+  claim result.checked == @result_count and result.confirmed == @confirmed.size
+
+  Tally {
+    tolerance: @terms.tolerance,
+    checked: @result_count,
+    confirmed: @confirmed.size,
+    games_played: @games_played(),
+    ending: @ending(),
+  }
+}
+
+// A margin is wrong about one time in this many.
+const checks_per_fluke = 20
+
+pub fn Tally.may_be_luck(self) -> Bool {
+  claim result == (@confirmed > 0 and @checked / @confirmed >= 20)
+
+  @confirmed > 0 and @checked >= checks_per_fluke * @confirmed
 }

@@ -65,7 +65,7 @@ test "it may be luck if there were 20 checks for each that passed, however check
 
     expect (checks.confirmed.size, checks.result_count, checks.ending())
       == (passed, checked, ending)
-    expect checks.may_be_luck() == is_suspect
+    expect checks.tally().may_be_luck() == is_suspect
   }
 }
 

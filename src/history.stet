@@ -6,9 +6,8 @@ import io
 import ./level { Level }
 import ./promoted { Promotion, Replay }
 import ./ranking { Goal, Trial }
-import ./report
 import ./scheduler { Scheduler }
-import ./space { Space }
+import ./space { Space, candidate_name }
 
 // Whose promotions to print.
 pub type Selection = all | only(Set<u32>)
@@ -150,7 +149,7 @@ fn widen(edit widths: Widths, event: Event, search: Scheduler, space: Space) {
 
 fn digit_count(number: Int) -> Size { "{number}".size }
 
-fn name_size(candidate: u32) -> Size { report.candidate_name(candidate).size }
+fn name_size(candidate: u32) -> Size { candidate_name(candidate).size }
 
 fn heading_line(widths: Widths) -> Text {
   List.filled_by(headings.size, column => headings[column].pad_start(widths[column])).join(gap)

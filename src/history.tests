@@ -24,7 +24,7 @@ fn plain_cells(event: Event, search: Scheduler, space: Space) -> List<Text> {
   setting = space.setting(trial.candidate)
   [
     spent.with_commas(),
-    report.candidate_name(trial.candidate),
+    candidate_name(trial.candidate),
     "{setting.gold}",
     "{setting.reinforcements}",
     "{setting.timing}",

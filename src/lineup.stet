@@ -46,6 +46,8 @@ pub fn Lineup.new(take search: Scheduler, tolerance: Tolerance) -> Lineup {
   Lineup { search, tolerance, pages }
 }
 
+pub fn Lineup.into_search(take self) -> Scheduler { @search }
+
 spec fn Lineup.is_in_front(self, entry: Entry) -> Bool {
   entry.level < @pages.size
     and @pages[entry.level].last() == entry.trial

@@ -1,19 +1,58 @@
-// Words the outcome of a finished search. Levels and candidates are numbered from 1 here.
+// Words the outcome of a run. Levels and candidates are numbered from 1 here.
+import io
 import unicode
-import ./checks { Checks }
+import ./checks { Tally }
+import ./history { Selection }
 import ./level { Level }
+import ./options { Options }
+import ./outcome { Outcome }
 import ./scheduler { Scheduler }
 import ./shortlist { Entry }
-import ./space { Space }
+import ./space { Space, candidate_name }
 
-pub fn summary(search: Scheduler, checks: read Checks?, space: Space) -> Text {
-  played = search.levels.sum(level => level.games_played()) + (checks?.games_played() else 0)
-  budget = checks?.terms.budget else search.budget
-  "Tried {Int(search.started).with_commas()} of {Int(space.setting_count()).with_commas()} "
-    + "settings, and played {played.with_commas()} of {budget.with_commas()} games.\n"
+// `add` has to write to standard output, as the history does.
+pub fn write(outcome: Outcome, options: Options, add: fn([u8]) fails io.Error) {
+  space = options.space()
+  add(summary(outcome, options.budget))
+
+  (qualifier, remarks) = match outcome.verdict {
+    :unchecked => ("", advice(outcome.search, outcome.shortlist))
+    :none_confirmed(tally) => ("", checks_line(tally))
+    :confirmed(tally) =>
+      (" ± {tally.tolerance}, confirmed on fresh games", checks_line(tally) + luck_warning(tally))
+  }
+
+  add("\nShortlist for a win rate of {options.target}%{qualifier}\n")
+  add(shortlist_table(outcome.shortlist, space))
+  add(remarks)
+
+  if outcome.current is some(entry) {
+    add("\nCurrent setting\n")
+    add(shortlist_table([entry], space))
+  }
+
+  add("\nLevels\n")
+  add(levels_table(outcome.search.levels))
+
+  (heading, selection) = match options.history {
+    :all => ("Promotions", Selection.all)
+    :shortlist => (
+      "Promotions of the shortlist (--history all shows the rest)",
+      Selection.only(Set.of(outcome.shortlist.map(entry => entry.trial.candidate))),
+    )
+  }
+
+  add("\n{heading}\n")
+  history.write(outcome.search, space, selection, add)
 }
 
-pub fn shortlist_table(entries: [Entry], space: Space) -> Text {
+fn summary(outcome: Outcome, budget: Int) -> Text {
+  (tried, settings) = (Int(outcome.search.started), Int(outcome.search.candidate_count))
+  "Tried {tried.with_commas()} of {settings.with_commas()} settings, "
+    + "and played {outcome.games_played.with_commas()} of {budget.with_commas()} games.\n"
+}
+
+fn shortlist_table(entries: [Entry], space: Space) -> Text {
   var rows: List<List<Text>> = [
     ["candidate", "gold", "reinforcements", "timing", "level", "games", "wins", "win rate"],
   ]
@@ -43,7 +82,7 @@ fn win_rate(entry: Entry) -> Text {
 }
 
 // Says so if the shortlist isn't what the designer was hoping for, and what she can do about it.
-pub fn advice(search: Scheduler, entries: [Entry]) -> Text {
+fn advice(search: Scheduler, entries: [Entry]) -> Text {
   require entries.size > 0
 
   has_tried_all = search.started == search.candidate_count
@@ -70,25 +109,25 @@ pub fn advice(search: Scheduler, entries: [Entry]) -> Text {
 }
 
 // This takes the place of the advice.
-pub fn checks_line(checks: Checks) -> Text {
-  reason = match checks.ending() {
+fn checks_line(tally: Tally) -> Text {
+  reason = match tally.ending {
     :shortlist_full => ""
     :out_of_budget => " The budget ran out."
     :none_left => " No other tried setting was near enough."
   }
 
-  "\nConfirmed {checks.confirmed.size.with_commas()} of {checks.result_count.with_commas()} checked, "
-    + "in {checks.games_played().with_commas()} games.{reason}\n"
+  "\nConfirmed {tally.confirmed.with_commas()} of {tally.checked.with_commas()} checked, "
+    + "in {tally.games_played.with_commas()} games.{reason}\n"
 }
 
-pub fn luck_warning(checks: Checks) -> Str {
-  claim result.is_empty() == not checks.may_be_luck()
+fn luck_warning(tally: Tally) -> Str {
+  claim result.is_empty() == not tally.may_be_luck()
 
-  if not checks.may_be_luck() { return "" }
+  if not tally.may_be_luck() { return "" }
   "\nSo few checks passed that it may be luck. Try other ranges, or a larger --within.\n"
 }
 
-pub fn levels_table(levels: [Level]) -> Text {
+fn levels_table(levels: [Level]) -> Text {
   var rows: List<List<Text>> = [["level", "games each", "candidates", "promoted", "new games"]]
   for number, level in levels {
     rows.push([
@@ -102,8 +141,6 @@ pub fn levels_table(levels: [Level]) -> Text {
 
   aligned(rows)
 }
-
-pub fn candidate_name(candidate: u32) -> Text { "#{Int(candidate) + 1}" }
 
 fn aligned(rows: [List<Text>]) -> Text {
   unicode.format_table(rows, List.filled(rows[0].size, unicode.Align.right))

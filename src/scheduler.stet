@@ -261,6 +261,8 @@ pub fn Scheduler.awaits_result(self) -> Bool {
   @levels.any(level => level.games_assigned() > 0)
 }
 
+pub fn Scheduler.games_played(self) -> Int { @levels.sum(level => level.games_played()) }
+
 // The search will go on for at least about this many games, before the budget or the settings run
 // out.
 pub fn Scheduler.games_to_come(self) -> Int {

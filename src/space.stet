@@ -3,6 +3,11 @@
 import ./shuffle
 import ./skirmish { Setting }
 
+// The candidate that a search tries first, and that `Space.led_by` chooses.
+pub const first_candidate: u32 = 0
+
+pub fn candidate_name(candidate: u32) -> Text { "#{Int(candidate) + 1}" }
+
 // `low`, `low + step` and so on, never past `high`.
 pub data Range { low: Int, high: Int, step: Int = 1 } where low <= high, step >= 1
 
