@@ -1,6 +1,7 @@
 // Prints the promotions of all levels in the order that they were made. There may be millions, so
 // the columns' widths are worked out first. Then the cores each lay out some lines, straight into
 // bytes, while earlier ones are being written.
+import arrays
 import cores
 import io
 import ./level { Level }
@@ -14,19 +15,33 @@ pub type Selection = all | only(Set<u32>)
 
 data Event { level: Size, promotion: Promotion }
 
-const headings: [Str] = [
-  "games spent", "candidate", "gold", "reinforcements", "timing", "level", "games", "win rate",
-  "in best", "out of",
-]
+// The columns, from left to right.
+table Column     | heading: Str {
+  spent          | "games spent"
+  candidate      | "candidate"
+  gold           | "gold"
+  reinforcements | "reinforcements"
+  timing         | "timing"
+  level          | "level"
+  games          | "games"
+  win_rate       | "win rate"
+  in_best        | "in best"
+  out_of         | "out of"
+}
 
-const candidate_column = 1
-const gold_column = 2
 const gap = "  "
 
 // About 12 KB. Larger pieces are hardly faster, and take 2 MB more.
 const lines_per_piece = 128
 
-type Widths = [Size; 10]
+// A number of bytes for each column.
+data PerColumn { sizes: [Size; Column.all.size] }
+
+inline fn PerColumn.of(self, column: Column) -> Size { @sizes[Int(column)] }
+
+fn PerColumn.grow(edit self, column: Column, size: Size) {
+  @sizes[Int(column)] = max(@of(column), size)
+}
 
 // Writes a line for each selected promotion. `add` has to write to standard output.
 pub fn write(search: Scheduler, space: Space, selection: Selection, add: fn([u8]) fails io.Error) {
@@ -97,15 +112,13 @@ fn Merge.next_run(self) -> (Size, Int)? {
   (try level, second)
 }
 
-fn heading_widths() -> Widths {
-  var widths: Widths = [0; 10]
-  for column, heading in headings { widths[column] = heading.size }
-  widths
+fn heading_widths() -> PerColumn {
+  PerColumn { sizes: arrays.map(Column.all, column => column.heading.size) }
 }
 
 // Returns none if no promotion is selected. Within a level, a column's widest value is its last,
-// apart from the candidate, and gold of five digits. The other headings are wider than any value.
-fn column_widths(search: Scheduler, space: Space, selection: Selection) -> Widths? {
+// apart from the candidate, and gold of five digits.
+fn column_widths(search: Scheduler, space: Space, selection: Selection) -> PerColumn? {
   var widths = heading_widths(), highest: u32? = none
   widest_gold = digit_count(space.gold.high)
   for number, level in search.levels {
@@ -114,8 +127,8 @@ fn column_widths(search: Scheduler, space: Space, selection: Selection) -> Width
       candidate = promotion.trial.candidate
       last = promotion
       highest = max(highest else 0, candidate)
-      if widths[gold_column] < widest_gold {
-        widths[gold_column] = max(widths[gold_column], digit_count(space.setting(candidate).gold))
+      if widths.of(:gold) < widest_gold {
+        widths.grow(:gold, digit_count(space.setting(candidate).gold))
       }
     }
 
@@ -124,43 +137,46 @@ fn column_widths(search: Scheduler, space: Space, selection: Selection) -> Width
     }
   }
 
-  widths[candidate_column] = max(widths[candidate_column], name_size(try highest))
+  widths.grow(:candidate, candidate_name(try highest).size)
   widths
 }
 
-fn widen(edit widths: Widths, event: Event, search: Scheduler, space: Space) {
+fn widen(edit widths: PerColumn, event: Event, search: Scheduler, space: Space) {
   Promotion { trial, results, spent } = event.promotion
   level = search.levels[event.level]
-  sizes: Widths = [
-    spent.with_commas().size,
-    name_size(trial.candidate),
-    digit_count(space.setting(trial.candidate).gold),
-    0,
-    0,
-    "{event.level + 1}->{event.level + 2}".size,
-    Int(level.goal.games).with_commas().size,
-    0,
-    (Int(results) / level.factor).with_commas().size,
-    Int(results).with_commas().size,
-  ]
+  for column in Column.all {
+    size = match column {
+      :spent => spent.with_commas().size
+      :candidate => candidate_name(trial.candidate).size
+      :gold => digit_count(space.setting(trial.candidate).gold)
+      :level => "{event.level + 1}->{event.level + 2}".size
+      :games => Int(level.goal.games).with_commas().size
+      :in_best => (Int(results) / level.factor).with_commas().size
+      :out_of => Int(results).with_commas().size
+      :reinforcements | :timing | :win_rate => continue  // No value is wider than these headings.
+    }
 
-  for column, size in sizes { widths[column] = max(widths[column], size) }
+    widths.grow(column, size)
+  }
 }
 
 fn digit_count(number: Int) -> Size { "{number}".size }
 
-fn name_size(candidate: u32) -> Size { candidate_name(candidate).size }
+fn heading_line(widths: PerColumn) -> Text {
+  Column.all.map(column => column.heading.pad_start(widths.of(column))).join(gap) + "\n"
+}
 
-fn heading_line(widths: Widths) -> Text {
-  List.filled_by(headings.size, column => headings[column].pad_start(widths[column])).join(gap)
-    + "\n"
+// Where each column ends in a line.
+fn column_ends(widths: PerColumn) -> PerColumn {
+  var sizes = widths.sizes
+  for i in 1..sizes.size { sizes[i] += sizes[i - 1] + gap.size }
+  PerColumn { sizes }
 }
 
 // Starts with blank lines, and writes each cell backward from the end of its column.
-fn lines(events: [Event], search: Scheduler, space: Space, widths: Widths) -> List<u8> {
-  var ends = widths
-  for column in 1..ends.size { ends[column] += ends[column - 1] + gap.size }
-  line_size = ends[9] + 1
+fn lines(events: [Event], search: Scheduler, space: Space, widths: PerColumn) -> List<u8> {
+  ends = column_ends(widths)
+  line_size = ends.sizes[ends.sizes.size - 1] + 1
 
   var bytes = List.filled(events.size * line_size, u8(' '))
   for i, event in events {
@@ -170,25 +186,25 @@ fn lines(events: [Event], search: Scheduler, space: Space, widths: Widths) -> Li
     tenths = tenths_won(trial, level.goal)
 
     edit line = bytes[i * line_size..(i + 1) * line_size]
-    put_with_commas(edit line, ends[0], u64(spent))
-    name = put_digits(edit line, ends[1], u64(trial.candidate) + 1)
+    put_with_commas(edit line, ends.of(:spent), u64(spent))
+    name = put_digits(edit line, ends.of(:candidate), u64(trial.candidate) + 1)
     line[name - 1] = '#'
-    put_digits(edit line, ends[2], u64(setting.gold))
-    put_digits(edit line, ends[3], u64(setting.reinforcements))
-    put_digits(edit line, ends[4], u64(setting.timing))
+    put_digits(edit line, ends.of(:gold), u64(setting.gold))
+    put_digits(edit line, ends.of(:reinforcements), u64(setting.reinforcements))
+    put_digits(edit line, ends.of(:timing), u64(setting.timing))
 
-    arrow = put_digits(edit line, ends[5], u64(event.level + 2)) - 2
+    arrow = put_digits(edit line, ends.of(:level), u64(event.level + 2)) - 2
     line[arrow..arrow + 2].copy_from("->")
     put_digits(edit line, arrow, u64(event.level + 1))
-    put_with_commas(edit line, ends[6], level.goal.games)
+    put_with_commas(edit line, ends.of(:games), level.goal.games)
 
-    point = ends[7] - 3
+    point = ends.of(:win_rate) - 3
     line[point..point + 3].copy_from([u8('.'), '0' + u8(tenths % 10), '%'])
     put_digits(edit line, point, tenths / 10)
 
-    put_with_commas(edit line, ends[8], u64(Int(results) / level.factor))
-    put_with_commas(edit line, ends[9], results)
-    line[ends[9]] = '\n'
+    put_with_commas(edit line, ends.of(:in_best), u64(Int(results) / level.factor))
+    put_with_commas(edit line, ends.of(:out_of), results)
+    line[line_size - 1] = '\n'
   }
 
   bytes

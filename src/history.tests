@@ -12,9 +12,9 @@ fn plain_table(search: Scheduler, space: Space, selection: Selection) -> Text {
   }
 
   events.sort_by_int(event => event.promotion.spent)
-  var rows: List<List<Text>> = [headings.map(heading => "{heading}")]
+  var rows: List<List<Text>> = [Column.all.map(column => "{column.heading}")]
   for event in events { rows.push(plain_cells(event, search, space)) }
-  widths = List.filled_by(headings.size, column => rows.map(row => row[column].size).max() else 0)
+  widths = List.filled_by(rows[0].size, column => rows.map(row => row[column].size).max() else 0)
   rows.map(row => plain_line(row, widths)).join("")
 }
 
@@ -92,11 +92,11 @@ test "the widest values fill their columns" {
   widen(edit widths, event, search, space)
 
   cells = plain_cells(event, search, space)
-  for column, cell in cells {
-    expect widths[column] == max(cell.size, headings[column].size)
+  for i, column in Column.all {
+    expect widths.of(column) == max(cells[i].size, column.heading.size)
   }
 
-  expect lines([event], search, space, widths).utf8_lossy() == plain_line(cells, widths)
+  expect lines([event], search, space, widths).utf8_lossy() == plain_line(cells, widths.sizes)
 }
 
 test "win rates round as floats do, even on a tie" {
