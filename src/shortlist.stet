@@ -5,6 +5,7 @@
 part proofs/shortlist
 
 import ./level { Level }
+import ./margin { margin_in_points, squared_margin }
 import ./ranking { Goal, Trial, is_better }
 import ./scheduler { Scheduler, paused_went_no_higher }
 
@@ -13,13 +14,13 @@ pub data Entry { trial: Trial, level: Size, goal: Goal }
 
 pub fn Entry.percent_won(self) -> F64 { @goal.percent_won(@trial) }
 
-// The 95% margin of error, in percentage points. It's that of a bot that wins half of its games,
-// which is the widest, so a short run of all wins or all losses doesn't look certain.
-pub fn Entry.margin(self) -> F64 { 98.0 / F64(@goal.games).sqrt() }
+pub fn Entry.margin(self) -> F64 { margin_in_points(@goal.games) }
 
-pub fn Entry.is_on_target(self) -> Bool { @points_off() <= @margin() }
-
-fn Entry.points_off(self) -> F64 { F64(@goal.miss(@trial)) / F64(@goal.games) }
+// Whether the target is within the entry's margin.
+pub fn Entry.is_on_target(self) -> Bool {
+  distance = i128(@goal.miss(@trial))
+  distance * distance <= squared_margin(@goal.games)
+}
 
 // The shortlist is ordered by how far from the target each entry might really be, which is its
 // distance plus its margin. A tie goes to the lower number.
@@ -46,7 +47,9 @@ fn compare_levels(short: Entry, long: Entry) -> Int {
   // wider margin, and is nearer by `lead`.
   (few, many) = (i128(short.goal.games), i128(long.goal.games))
   lead = long.goal.miss(long.trial) * few - short.goal.miss(short.trial) * many
-  compare_roots(98 * 98 * few * many * many, 98 * 98 * few * few * many, lead)
+  wide_squared = squared_margin(short.goal.games) * many * many
+  narrow_squared = squared_margin(long.goal.games) * few * few
+  compare_roots(wide_squared, narrow_squared, lead)
 }
 
 // Compares one square root with a smaller one plus `lead`.

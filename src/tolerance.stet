@@ -1,6 +1,7 @@
 // How near the target is near enough, and whether a result shows that a setting is.
 //
 // The margin is a square root, so both sides of a comparison are squared to keep it exact.
+import ./margin { one_game_margin, squared_margin }
 import ./ranking { Goal, Trial }
 
 pub type Tenths = Decimal(1)
@@ -24,15 +25,13 @@ pub Tolerance is FromText {
   }
 }
 
-// The margin of one game, in tenths of a point. That of n games is this over the square root of n.
-const one_game_margin = 980
-
 // The fewest games whose margin is at most a quarter of the tolerance.
 pub fn Tolerance.check_games(self) -> u32 {
   claim margin_is_at_most(@points.units, 40, result)
   claim not margin_is_at_most(@points.units, 40, result - 1)
 
-  u32((16 * one_game_margin * one_game_margin).ceil_div(@points.units * @points.units))
+  four_margins = 4 * 10 * one_game_margin  // In tenths of a point, as the tolerance is.
+  u32((four_margins * four_margins).ceil_div(@points.units * @points.units))
 }
 
 // Whether the trial's distance from the target, plus its margin, is at most the tolerance.
@@ -40,13 +39,13 @@ pub fn Tolerance.confirms(self, trial: Trial, goal: Goal) -> Bool {
   claim result == @holds_whole_margin(trial, goal)
 
   room = @room(trial, goal)
-  room >= 0 and room * room >= squared_margin(goal)
+  room >= 0 and room * room >= squared_margin_in_tenths(goal)
 }
 
 // Whether the trial's distance from the target, minus its margin, exceeds the tolerance.
 pub fn Tolerance.rules_out(self, trial: Trial, goal: Goal) -> Bool {
   room = @room(trial, goal)
-  room < 0 and room * room > squared_margin(goal)
+  room < 0 and room * room > squared_margin_in_tenths(goal)
 }
 
 // The tolerance minus the trial's distance. Like the margin below, it's in tenths of a point,
@@ -55,7 +54,7 @@ fn Tolerance.room(self, trial: Trial, goal: Goal) -> i128 {
   @points.units * Int(goal.games) - 10 * goal.miss(trial)
 }
 
-fn squared_margin(goal: Goal) -> Int { one_game_margin * one_game_margin * Int(goal.games) }
+fn squared_margin_in_tenths(goal: Goal) -> Int { 10 * 10 * squared_margin(goal.games) }
 
 // What "confirmed" means in every claim. It shares nothing with the code above: the win rate is a
 // whole margin above the lowest rate that would do, and a whole margin below the highest.
