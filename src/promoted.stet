@@ -3,7 +3,7 @@
 part proofs/promoted
 
 import ./bands { Cursor, Packed, band_of, earlier_bands_are_better }
-import ./journal { Bookmark, Entry, Journal }
+import ./journal { Bookmark, Note, Journal }
 import ./ranking { Goal, Trial, count_better, is_better }
 
 // `trial` was among the best of `results` results, when the search had spent `spent` games.
@@ -27,7 +27,7 @@ pub type Promoted {
   }
 
   claim @edge <= @bands.size and @before_edge == count_before(@trials(), @edge, @goal)
-  claim @journal.entries == @made.map(promotion => entry_for(promotion, @goal))
+  claim @journal.notes == @made.map(promotion => note_for(promotion, @goal))
 
 // The trials before `unranked` are also in one of the heaps, which meet somewhere in the band:
 // `front` has its worst trial on top, and `back` has its best. Most bands never need them.
@@ -40,8 +40,8 @@ type Band {
 
 pub spec fn Promoted.trials(self) -> [Trial] { @made.map(promotion => promotion.trial) }
 
-spec fn entry_for(promotion: Promotion, goal: Goal) -> Entry {
-  Entry { band: band_of(promotion.trial, goal), results: promotion.results, spent: promotion.spent }
+spec fn note_for(promotion: Promotion, goal: Goal) -> Note {
+  Note { band: band_of(promotion.trial, goal), results: promotion.results, spent: promotion.spent }
 }
 
 spec fn in_band(trials: [Trial], number: Int, goal: Goal) -> [Trial] {
@@ -83,7 +83,7 @@ pub fn Promoted.push(edit self, promotion: Promotion) {
   @bands[number].push(trial)
   @before_edge += Int(number < @edge)
   @count += 1
-  @journal.push(Entry { band: number, results, spent })
+  @journal.push(Note { band: number, results, spent })
   @made = proof_only(@made + [promotion])
   prove @trials() == trials + [trial]
   prove every other, band in @bands { band.packed.added == in_band(@trials(), other, @goal) } by {
@@ -221,9 +221,9 @@ pub fn Promoted.next(self, edit replay: Replay) -> Promotion? {
     bands_keep_order(@trials(), passed, @goal)
   }
 
-  Entry { band, results, spent } = try @journal.next(edit replay.bookmark)
+  Note { band, results, spent } = try @journal.next(edit replay.bookmark)
   trial = @bands[band].packed.next(edit replay.cursors[band])
-    else panic("each entry in the journal has a trial in its band")
+    else panic("each note in the journal has a trial in its band")
 
   Promotion { trial, results, spent }
 }
