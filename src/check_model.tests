@@ -1,9 +1,9 @@
 // The checks, in the slow and obvious way: one worker goes down a sorted list of every setting.
 import ./checks { Ending, Terms }
+import ./entry { Entry }
 import ./order_model
 import ./ranking { Goal, Trial }
 import ./scheduler { Job, Scheduler }
-import ./shortlist { Entry }
 
 pub data Outcome { jobs: List<Job>, confirmed: List<Entry>, ending: Ending }
 

@@ -1,10 +1,10 @@
 // Confirms a finished search's best settings on fresh games. Several checks may be out at once, but
 // one is only given out if it would be due even were all of those confirmed. So the same checks are
 // played, whatever order their results come in.
+import ./entry { Entry }
 import ./lineup { Lineup }
 import ./ranking { Goal, Trial }
 import ./scheduler { Job, Scheduler }
-import ./shortlist { Entry }
 import ./tolerance { Tolerance }
 
 // To confirm `places` settings. The budget is for the search and the checks together.

@@ -1,10 +1,10 @@
 // The settings that a finished search has tried, in the shortlist's order, without those that a
 // tolerance rules out. There may be millions, so each level's are unpacked a page at a time.
+import ./entry { Entry }
 import ./level { Level, paused_is_final, times_in }
 import ./paused { follows }
 import ./ranking { Trial, is_better }
 import ./scheduler { Scheduler, levels_share_no_games, paused_went_no_higher }
-import ./shortlist { Entry }
 import ./tolerance { Tolerance }
 
 // A page takes 8 bytes a trial, and may take a pass over the whole level to fill.

@@ -1,7 +1,7 @@
 // The shortlist's order, in the slow and obvious way.
 import big { Nat }
+import ./entry { Entry }
 import ./level { Level }
-import ./shortlist { Entry }
 
 // With 32 bits of games, two sums of distance and margin that differ at all do so within this many
 // binary places. Two that are equal round down to the same number.

@@ -1,8 +1,9 @@
 // What a run found, whether or not checks followed its search. It's all that the report shows.
 import ./checks { Checks, Tally }
+import ./entry { Entry }
 import ./options { Options }
 import ./scheduler { Scheduler }
-import ./shortlist { Entry }
+import ./shortlist
 import ./space { first_candidate }
 
 pub data Outcome {

@@ -2,12 +2,12 @@
 import io
 import unicode
 import ./checks { Tally }
+import ./entry { Entry }
 import ./history { Selection }
 import ./level { Level }
 import ./options { Options }
 import ./outcome { Outcome }
 import ./scheduler { Scheduler }
-import ./shortlist { Entry }
 import ./space { Space, candidate_name }
 
 // `add` has to write to standard output, as the history does.

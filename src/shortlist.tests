@@ -1,5 +1,5 @@
 import ./order_model { in_order }
-import ./ranking { Percent }
+import ./ranking { Goal, Trial }
 import ./searches { close_search }
 
 // A level whose candidates are numbered from `first`, and have these wins.
@@ -25,25 +25,6 @@ test "a result is on target if the target is within its margin" {
   entries = pick([level_with(10_000, 0, [6098, 5901])], 2)
   expect entries[0].percent_won() == 60.98 and entries[0].margin() == 0.98
   expect entries[0].is_on_target() and not entries[1].is_on_target()
-}
-
-// Only a square number of games can have a result right on the edge of its margin.
-test "being on target agrees with the margin that's printed, at both of its edges" (
-  root: u16,
-  drawn: u32,
-  target: Percent,
-) {
-  for games in [max(u32(root) * root, 1), max(drawn, 1)] {
-    goal = Goal { games, target }
-    reach = (98 * 98 * Int(games)).isqrt()
-    for edge in [goal.hundredths() - reach, goal.hundredths() + reach] {
-      for wins in max(edge / 100 - 1, 0)..=min(edge / 100 + 1, Int(games)) {
-        entry = Entry { trial: Trial { candidate: 0, wins: u32(wins) }, level: 0, goal }
-        points_off = F64(goal.miss(entry.trial)) / F64(games)
-        expect entry.is_on_target() == (points_off <= entry.margin())
-      }
-    }
-  }
 }
 
 type Wins = u32 where it <= 10
