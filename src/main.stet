@@ -35,7 +35,7 @@ fn tune(plan: Plan, options: Options) -> Outcome {
   search = workers.run(Scheduler.new(plan), worker_count, jobs => play(jobs, space))
 
   terms = options.terms() else return Outcome.of_search(search, options)
-  checks = workers.run_checks(Checks.new(search, terms), worker_count, jobs => play(jobs, space))
+  checks = workers.run(Checks.new(search, terms), worker_count, jobs => play(jobs, space))
   Outcome.of_checks(checks, options)
 }
 

@@ -48,7 +48,7 @@ test "racing workers lose no result, count no game twice and keep to the budget"
 }
 
 // Compares each trade with the model's, while it still holds the lock.
-locked type Referee { dispatcher: Dispatcher, model: Model, largest_hand: Int = 0 }
+locked type Referee { dispatcher: Dispatcher<Scheduler>, model: Model, largest_hand: Int = 0 }
 
 Referee is Jobs {
   fn trade(edit self, edit hand: List<Job>, wins: [u32]) -> Bool {
@@ -66,12 +66,12 @@ test "racing workers are each given the jobs that the model gives at that moment
   plan = each(new_plan(1500, 1000), new_plan(1_000_000, 200))
   simulate(only: [], () => {
     wake = tasks.Notify.new()
-    dispatcher = Dispatcher { scheduler: Scheduler.new(plan), workers: 3, wake }
+    dispatcher = Dispatcher { source: Scheduler.new(plan), workers: 3, wake }
     var referee = Referee { dispatcher, model: Model.new(plan) }
     with Jobs = edit referee { cores.each(3, _ => work(wake, play)) }
 
     expect referee.largest_hand > 1 and referee.model.allowed_job() is none
-    expect not referee.dispatcher.scheduler.awaits_result()
+    expect not referee.dispatcher.source.awaits_result()
   })
 }
 
@@ -147,7 +147,7 @@ test "it ends when there are more workers than settings" {
 
 // The size of each hand that a worker gets, if the others never come for one.
 fn hand_sizes(take scheduler: Scheduler, workers: WorkerCount) -> List<Int> {
-  var dispatcher = Dispatcher { scheduler, workers, wake: tasks.Notify.new() }
+  var dispatcher = Dispatcher { source: scheduler, workers, wake: tasks.Notify.new() }
   var hand = List<Job>(), sizes = List<Int>()
   loop {
     wins = play(hand)
@@ -179,7 +179,7 @@ test "racing workers play just the checks that one worker would" {
   expected = play_checks(search, terms, job => wins_in(job.candidate, job.from, job.to))
   expect expected.confirmed.size > 0
   simulate(only: [], () => {
-    done = run_checks(Checks.new(search, terms), 4, play)
+    done = run(Checks.new(search, terms), 4, play)
     expect done.shortlist() == expected.confirmed and done.ending() == expected.ending
     expect done.result_count == expected.jobs.size
   })
@@ -190,7 +190,7 @@ test "checks are played at once, and the others go on while one straggles" {
   search = run(new_scheduler(150, 16), 1, play)
   first = shortlist.pick(search.levels, 1)[0].trial.candidate
   start = Clock.monotonic()
-  done = run_checks(Checks.new(search, check_terms(3, 100_000)), 4, jobs => {
+  done = run(Checks.new(search, check_terms(3, 100_000)), 4, jobs => {
     _ = tasks.sleep(if jobs[0].candidate == first { 1h } else { 1m })
     [0]
   })
