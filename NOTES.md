@@ -36,7 +36,7 @@
   get as many workers as you ask for, even if there are fewer cores.
 - A game's dice depend only on the seed, the setting and the game's number. With one worker, the
   whole report repeats exactly. With more, promotions depend on which results come in first.
-- A margin is the 95% margin of error for a bot that wins half of its games.
+- A margin is worked out as for a bot that wins half of its games, whatever the real win rate.
 - Without `--within`, the report says so if no listed setting has the target within its margin. It
   suggests a larger budget only if some weren't tried.
 

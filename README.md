@@ -1,15 +1,20 @@
 # promote
 
-Finds settings for a mission that a standard bot wins about six times in ten. You give ranges for
-starting gold, reinforcements and timing, and it searches them by asynchronous successive halving.
-Each candidate plays a short trial. Whenever a worker is free, it carries on with a candidate from
-the best quarter of a level, up to four times the games, or else starts a new one.
+`promote` helps a game designer to find settings for a mission that a standard bot wins about six
+times in ten. You give it ranges for starting gold, reinforcements and timing. It plays many games,
+and prints a shortlist of the settings that came nearest to that target.
 
 The mission is a built-in skirmish. The bot holds a keep for 60 turns against six random waves of
 raiders, and spends its gold on soldiers and repairs. Its reinforcements arrive on the turn that
 `--timing` gives. It wins if the walls never fall.
 
-## Run it
+The search uses asynchronous successive halving, which saves its games for the settings that look
+best. Each setting that it tries is a *candidate*, and plays a short trial at level 1. Whenever a
+worker is free, it *promotes* a candidate from the best quarter of a level, which then plays on to
+four times as many games. If nobody can be promoted, it starts a new candidate.
+
+## Run a search
+Build the program with Stet, and give it your ranges and a budget of games.
 ```
 $ stet build -o tmp/promote
 $ tmp/promote --gold 500..1000 --reinforcements 20..50 --timing 10..30 \
@@ -34,13 +39,60 @@ games spent  candidate  gold  reinforcements  timing  level  games  win rate  in
   3,436,544      #1301   784              45      28   1->2  1,024     61.0%      325   1,301
   3,439,616      #1301   784              45      28   2->3  4,096     59.3%       82     330
 ```
-The last line says that after 3,439,616 games, #1301 went up to level 3, being among the best 82 of
-the 330 results at level 2. Leave out `--workers` to use every core. `--help` lists all the options.
+The shortlist is the answer. Here the bot won 60.0% of its games with 798 gold, and 39
+reinforcements on turn 22.
 
-Keep the last level's trials long, as they are by default. If thousands of settings each play only a
-few dozen games, some land on the target by luck, and their margins don't show it. Or confirm them.
+The number after the ± is the *margin* of error, in percentage points. So 60.0% ± 0.8 suggests that
+the true win rate is between 59.2% and 60.8%. A margin is right about 95 times in 100, and four
+times the games make it half as wide. The shortlist draws on all levels, and is ordered by each
+result's distance from the target plus its margin.
 
-## How the current setting compares
+The other two tables show where the games went. The last line says that after 3,439,616 games, #1301
+went up to level 3, being among the best 82 of the 330 results at level 2.
+
+Leave out `--workers` to use every core, though the report may then differ from run to run. Use
+`--target` to aim for another win rate. `--help` lists all the options.
+
+**A setting can land on the target by luck.** A margin doesn't allow for a setting's having been
+picked from many. If thousands of settings each play only a few dozen games, some will look right by
+chance, and the report won't say so. So keep the last level's trials long, as they are by default,
+or have the best settings play again, as the next section shows.
+
+## Confirm the shortlist on fresh games
+With `--within`, you say how many points from the target is near enough. After the search, the best
+settings each play a *check* of fresh games, until the shortlist is full. A setting is *confirmed*
+if its whole margin, on those games alone, is within that many points of the target.
+
+This example also gives each range a step, such as `/50`, so that the settings are round numbers.
+```
+$ tmp/promote --gold 500..1000/50 --reinforcements 20..50/5 --timing 10..30/5 \
+    --within 1 --shortlist 2 --workers 1
+Tried 385 of 385 settings, and played 3,945,600 of 100,000,000 games.
+
+Shortlist for a win rate of 60% ± 1.0, confirmed on fresh games
+candidate  gold  reinforcements  timing  level    games    wins     win rate
+     #294   600              40      10      5  153,664  91,832  59.8% ± 0.3
+     #232   500              45      10      5  153,664  92,729  60.3% ± 0.3
+
+Confirmed 2 of 2 checked, in 307,328 games.
+…
+```
+The checks are paid for from the budget. Each has 153,664 games for `--within 1`, and four times as
+many for half the points. If no setting is confirmed, you get the search's own shortlist, and the
+exit status is 3.
+
+**A check can be passed by luck too.** If only a few of many checks pass, those settings may really
+lie just outside. If at least one setting is confirmed, and the number checked is at least 20 times
+the number confirmed, the report warns you:
+```
+Confirmed 5 of 1,750 checked, in 43,027,250 games.
+
+So few checks passed that it may be luck. Try other ranges, or a larger --within.
+```
+The warning changes nothing else, and the exit status is still 0. No report can know which settings
+were lucky. A setting may pass by luck without the warning, and may be right despite it.
+
+## Compare the setting that you have now
 If the mission already has a setting, give it as `--current GOLD,REINFORCEMENTS,TIMING`.
 ```
 $ tmp/promote --gold 500..1000 --reinforcements 20..50 --timing 10..30 --current 800,40,20 \
@@ -58,40 +110,86 @@ level that the setting finished, even if `--within` checked it afterwards.
 Like every candidate, it has to be inside the ranges and on their steps, or the command is refused.
 So if your mission has more than 1,500 gold or 60 reinforcements, widen the default ranges.
 
-## Round numbers, confirmed on fresh games
-A range may have a step, and `--within` says how many points from the target is near enough.
-```
-$ tmp/promote --gold 500..1000/50 --reinforcements 20..50/5 --timing 10..30/5 \
-    --within 1 --shortlist 2 --workers 1
-Tried 385 of 385 settings, and played 3,945,600 of 100,000,000 games.
+## What's proved
+Stet's compiler proves these rules for every input, in whatever order the workers' results come in.
 
-Shortlist for a win rate of 60% ± 1.0, confirmed on fresh games
-candidate  gold  reinforcements  timing  level    games    wins     win rate
-     #294   600              40      10      5  153,664  91,832  59.8% ± 0.3
-     #232   500              45      10      5  153,664  92,729  60.3% ± 0.3
+### What a designer relies on
+- **The budget is kept.** Games played plus games assigned never exceed it, counting the search and
+  the checks together.
+- **Every candidate is inside the search's ranges and on their steps,** and no two candidates have
+  the same setting.
+- **A candidate is promoted only while it ranks in its level's best fraction, and only once from
+  that level.** It's ranked against all of that level's results that have been handed in, and the
+  nearer to the target is the better.
+- **A promotion carries on from the games already played, and never counts one twice.** A candidate
+  enters each level at most once, and keeps its wins. It's given just that level's games, which
+  begin where those of the level below end. No trial has more wins than games.
+- **A setting that plays a check is confirmed if and only if its whole margin lies within `--within`
+  of the target,** on that check's games alone. Its true win rate may still be outside, by luck.
+- **A check has none of the games that the search gave its setting, and no setting has two checks.**
+  A check has the fewest games whose margin is at most a quarter of `--within`.
+- **The warning of luck is chosen** if and only if a setting is confirmed, and there were at least
+  20 checks for each that is.
+- **Of two results, the one with less distance plus margin ranks first,** whatever their levels and
+  however small the difference. If they tie within a level, or both come to the same fraction, such
+  as 3.4, the lower number does.
+- **A search that runs to its end has a result for candidate #1,** since any budget that's accepted
+  leaves enough for one trial. Looking up a candidate gives its result at the last level it reached.
 
-Confirmed 2 of 2 checked, in 307,328 games.
-…
-```
-After the search, the best settings each play a check of fresh games, until the shortlist is full.
-One is confirmed if its whole margin on those games alone is within that many points of the target.
-The checks are paid for from the budget. Each has 153,664 games for `--within 1`, and four times as
-many for half the points. If none is confirmed, you get the search's own shortlist, and the exit
-status is 3.
+### How the work is done
+- A worker that asks for a trial gets one whenever the rules allow it, at the highest level
+  possible. A level promotes its best candidate first.
+- No more checks are played at once than the shortlist has open places.
+- Each result that a worker hands in is recorded once, for the right trial or check, and every trial
+  or check that's assigned goes to the worker that asked.
+- A worker is told to stop only if there's nothing to play, and no result is still to come. If one
+  is waiting, a wake-up is sent as soon as there's work to spare, or the last result is in.
+- The skirmish is asked to play each trial's or check's own setting and games, and its count of wins
+  is passed on unchanged.
+- None of the skirmish's sums wraps around, apart from the dice, which are meant to.
+- Each level's promotions are read back for the history just as they were made.
 
-A margin is right about 95 times in 100. So if only a few of many checks pass, those may have passed
-by luck, and lie just outside. If at least one setting is confirmed, and the number checked is at
-least 20 times the number confirmed, the report warns you:
-```
-Confirmed 5 of 1,750 checked, in 43,027,250 games.
+## Where the proofs stop
+The proofs stop short of both ends of the command. They don't show that the search and the checks
+get the ranges, target and budget that you typed, or that the report shows what they found. Nor do
+they show that the program never panics, or that it ends. They trust Stet's own libraries, and
+believe the wins that a worker reports.
 
-So few checks passed that it may be luck. Try other ranges, or a larger --within.
-```
-No report can know which settings were lucky. A setting may pass by luck without the warning, and
-may be right despite it. The exit status is still 0.
+### What's only tested
+- The skirmish plays the games that it's asked for, by the rules. It's compared with a plain
+  version, and pausing a trial doesn't change its wins.
+- The options are read correctly, each level's games and the games to hold back are worked out from
+  them, and all of these are passed to the search and the checks.
+- The shortlist has the best results, in order. It's compared with a slow, exact model, on searches
+  full of ties and near ties between levels, and so is the order of the checks.
+- The right settings are checked, each check begins right after its setting's last game, and
+  checking ends for the reason that's given. The checks are compared with a slow model that has one
+  worker, and a script sees that real threads give the same report.
+- The report shows what was found, and the exit status is right. That includes the printed margins,
+  the advice, printing the warning of luck in its place, showing #1 under "Current setting", and
+  putting the levels' promotions in one order.
+- The other candidates keep their order behind the current setting.
+- Each worker plays what it's given, wakes when it's told to, carries on to the end, and isn't held
+  up by a slow one. Simulated races are compared with a slow model, and a script checks the
+  promotions that real threads make.
+
+### What's checked on every run
+With `--current`, candidate #1 is that setting. Its place in the draw is found by undoing the
+shuffle, and the program panics if that answer is wrong.
+
+A search panics if a result is for a candidate that isn't playing, as a second result for one trial
+would be, or has more wins than games. It also panics if a paused trial can't be packed without
+loss. The checks panic at a result with more wins than games, or one that comes when no check is
+being played.
+
+### Running the proofs and the tests
+Run `stet prove --thorough`, and then `stet test --thorough --scripts`. A module's tests are beside
+it in src/. The tests of the whole command are in src/command/, with a file for each feature, and
+the scripts in test/ run the built program on real threads.
 
 ## Speed
-On four cores with AVX-512:
+The times depend on the machine. These were measured on four cores with AVX-512, but even on such
+machines, the same search of 2 billion games has taken both 1.8 s and 4.3 s.
 
 | Search | Candidates | Time | Memory |
 |-|-|-|-|
@@ -111,78 +209,4 @@ search of short trials many times slower.
   of a level's best fraction are kept in exact order, at 8 bytes each (src/bands.stet). If most
   results tie, as with `--first-games 1`, that can be most of them.
 - To choose settings for checks, a level's paused trials are unpacked a 32nd at a time
-  (src/lineup.stet). No more checks are played at once than the shortlist has open places.
-
-## What's proved
-These rules hold in whatever order the workers' results come in. First, the spec's three:
-- **A candidate is promoted only while it ranks in its level's best fraction, and only once from
-  that level.** It's ranked against all of that level's results that have been handed in, and the
-  nearer to the target is the better.
-- **A promotion carries on from the games already played, and never counts one twice.** A candidate
-  enters each level at most once, and keeps its wins. It's given just that level's games, which
-  begin where those of the level below end. No trial has more wins than games.
-- **Games played plus games assigned never exceed the budget.**
-
-With `--within`:
-- **A setting that plays a check is confirmed if and only if its whole margin lies within `--within`
-  of the target,** on that check's games alone. Its true win rate may still be outside, by luck.
-- **A check has none of the games that the search gave its setting, and no setting has two checks.**
-  A check has the fewest games whose margin is at most a quarter of `--within`.
-- **The search and the checks together never exceed the budget.**
-- No more checks are played at once than the shortlist has open places.
-- The warning of luck is chosen if and only if a setting is confirmed, and there were at least 20
-  checks for each that is. That the report prints it, and where, is only tested.
-
-With `--current`:
-- Any budget that's accepted leaves the search enough for one trial, and a search that runs to its
-  end has a result for candidate #1. That #1 is your setting is checked on every run (see below).
-- Looking up a candidate gives its result at the last level that it reached. That the "Current
-  setting" section looks up #1 is only tested.
-
-In every search:
-- Every candidate's setting is inside the search's ranges and on their steps, and no two candidates
-  have the same one.
-- A worker that asks for a trial gets one whenever the rules allow it, at the highest level
-  possible. A level promotes its best candidate first.
-- Of two results, the one with less distance plus margin ranks first, whatever their levels and
-  however small the difference. If they tie within a level, or both come to the same fraction, such
-  as 3.4, the lower number does. That the shortlist and the checks follow this is only tested.
-- Each result that a worker hands in is recorded once, for the right trial or check, and every trial
-  or check that's assigned goes to the worker that asked.
-- A worker is told to stop only if there's nothing to play, and no result is still to come. If one
-  is waiting, a wake-up is sent as soon as there's work to spare, or the last result is in.
-- The skirmish is asked to play each trial's or check's own setting and games, and its count of wins
-  is passed on unchanged.
-- None of the skirmish's sums wraps around, apart from the dice, which are meant to.
-- Each level's promotions are read back for the history just as they were made.
-
-The proofs stop short of both ends of the command. That the search and the checks get the ranges,
-target and budget that you typed, and that the report shows what they found, is only tested. Nor is
-it proved that the program never panics, or that it ends. The proofs trust Stet's own libraries, and
-believe the wins that a worker reports.
-
-## What's only tested
-- That each worker plays what it's given, wakes when it's told to, carries on to the end, and isn't
-  held up by a slow one. Simulated races are compared with a slow model, and a script checks the
-  promotions that real threads make.
-- That the skirmish plays the games that it's asked for, by the rules. It's compared with a plain
-  version, and pausing a trial doesn't change its wins.
-- Which settings are checked, when and in what order, that a check begins right after a setting's
-  last game, and why checking ended. These are compared with a slow model that has one worker, and a
-  script checks that real threads give the same report.
-- That the other candidates keep their order behind the current setting.
-- Reading the options, working out each level's games and the games to hold back, and passing them
-  to the search and the checks.
-- Picking the shortlist. It's compared with a slow, exact model, on searches full of ties and near
-  ties between levels, and so is the order of the checks.
-- When the advice is given, putting the levels' promotions in one order, printing the report, and
-  the exit status.
-
-## What's checked at run time
-A search panics if a result is for a candidate that isn't playing, as a second result for one trial
-would be, or has more wins than games. It also panics if a paused trial can't be packed without
-loss. The checks panic at a result with more wins than games, or one that comes when no check is
-being played.
-
-With `--current`, candidate #1 is that setting. Its place in the draw is found by undoing the
-shuffle, and that answer is checked on every run, with a panic if it's wrong.
+  (src/lineup.stet).
