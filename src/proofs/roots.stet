@@ -31,6 +31,8 @@ pub proof fn sides_settle_root_gap(wide: Int, narrow: Int, u: Int, v: Int) {
     // This is why the two sides decide how `rest` compares with 2 * lead * sqrt(narrow).
     prove rest - v * (2 * lead) == (wide - u * u) - (narrow - v * v)
     root_scales(narrow, v, 2 * lead)
+
+    // A root that is at most the smaller of two numbers is below the larger.
     root_falls(4 * lead * lead * narrow, rest, v * (2 * lead))
   }
 }
