@@ -1,7 +1,6 @@
 // Prints the promotions of all levels in the order that they were made. There may be millions, so
 // the columns' widths are worked out first. Then the cores each lay out some lines, straight into
 // bytes, while earlier ones are being written.
-import arrays
 import cores
 import io
 import ./level { Level }
@@ -113,7 +112,9 @@ fn Merge.next_run(self) -> (Size, Int)? {
 }
 
 fn heading_widths() -> PerColumn {
-  PerColumn { sizes: arrays.map(Column.all, column => column.heading.size) }
+  var widths = PerColumn { sizes: [0; Column.all.size] }
+  for column in Column.all { widths.grow(column, column.heading.size) }
+  widths
 }
 
 // Returns none if no promotion is selected. Within a level, a column's widest value is its last,
